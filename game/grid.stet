@@ -1,0 +1,111 @@
+// The shape of a card, and the patterns that win on it.
+
+// A row and a column. Both count from 0 at the top left.
+pub type Place = (Int, Int)
+
+// A grid's squares are numbered from 0 in reading order. A free square holds no item, and counts as
+// marked from the start.
+pub type Grid {
+  pub readonly rows: Size,
+  pub readonly columns: Size,
+  pub readonly is_free: List<Bool>,
+} where rows >= 1 and columns >= 1 and is_free.size == rows * columns
+
+// Squares that win once they're all marked. A pattern keeps the size of the grid that made it,
+// since its squares' numbers would mean other places on a grid of another size.
+pub type Pattern {
+  pub readonly name: Text,
+  pub readonly squares: List<Size>,
+  rows: Size,
+  columns: Size,
+}
+
+pub type GridError = bad_size | outside_grid(Place) | all_free
+
+pub GridError is Shown {
+  fn text(self) -> Text {
+    match self {
+      :bad_size => "a grid needs at least one row and one column, and has to fit in memory"
+      :outside_grid((row, column)) => "row {row}, column {column} is outside the grid"
+      :all_free => "a grid needs a square that isn't free"
+    }
+  }
+}
+
+// Returns a grid such as the classic `Grid(5, 5, free: [(2, 2)])`.
+pub fn Grid.new(rows: Int, columns: Int, free: [Place] = []) -> Grid fails GridError {
+  if rows < 1 or columns < 1 { fail :bad_size }
+  square_count = Size.of(rows.checked_mul(columns) else fail :bad_size) else fail :bad_size
+  var grid = Grid { rows, columns, is_free: List.filled(square_count, false) }
+  for place in free { grid.is_free[grid.square_at(place)] = true }
+  if grid.items_per_card() == 0 { fail :all_free }
+  grid
+}
+
+pub fn Grid.items_per_card(self) -> Size { @is_free.count(is_free => not is_free) }
+
+// Returns the number of the square at a place, which is also its position in a card.
+pub fn Grid.square_at(self, place: Place) -> Size fails GridError {
+  claim succeeds == (0 <= place.0 < @rows and 0 <= place.1 < @columns)
+  claim if succeeds {
+    result == place.0 * @columns + place.1 and result < @is_free.size
+  }
+
+  (row, column) = place
+  if not (0 <= row < @rows and 0 <= column < @columns) { fail :outside_grid(place) }
+  row * @columns + column
+}
+
+// Returns a pattern of your own.
+pub fn Grid.pattern(self, name: Str, places: [Place]) -> Pattern fails GridError {
+  var squares = List<Size>()
+  for place in places { squares.push(@square_at(place)) }
+  @pattern_of(name, squares)
+}
+
+// Returns each row, each column and, if the grid is square, both diagonals. A grid that's a single
+// row or column has just that line, or else any one call would win.
+pub fn Grid.lines(self) -> List<Pattern> {
+  var lines = List<Pattern>()
+  if @columns > 1 or @rows == 1 {
+    for row in 0..@rows {
+      lines.push(@line("row {row + 1}", row * @columns, 1, @columns))
+    }
+  }
+
+  if @rows > 1 {
+    for column in 0..@columns {
+      lines.push(@line("column {column + 1}", column, @columns, @rows))
+    }
+  }
+
+  if @rows == @columns and @rows > 1 {
+    lines.push(@line("falling diagonal", 0, @columns + 1, @rows))
+    lines.push(@line("rising diagonal", @columns - 1, @columns - 1, @rows))
+  }
+
+  lines
+}
+
+pub fn Grid.corners(self) -> Pattern {
+  @pattern_of("corners", [0, @columns - 1, @is_free.size - @columns, @is_free.size - 1])
+}
+
+pub fn Grid.full_card(self) -> Pattern { @line("full card", 0, 1, @is_free.size) }
+
+// Says whether a pattern was made for a grid of this size.
+pub fn Grid.fits(self, pattern: Pattern) -> Bool {
+  pattern.rows == @rows
+    and pattern.columns == @columns
+    and pattern.squares.all(square => square < @is_free.size)
+}
+
+fn Grid.line(self, name: Str, first: Size, step: Size, length: Size) -> Pattern {
+  @pattern_of(name, List<Size>.filled_by(length, i => first + i * step))
+}
+
+fn Grid.pattern_of(self, name: Str, take squares: List<Size>) -> Pattern {
+  squares.sort()
+  squares.dedup()
+  Pattern { name, squares, rows: @rows, columns: @columns }
+}
