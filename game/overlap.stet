@@ -1,0 +1,78 @@
+// How many items cards have in common.
+
+import ./card { Card }
+
+// Returns the most items that any two of the cards share, or 0 if there are no two.
+pub fn largest_overlap<Item: Key + Copy + Owned>(items: [Item], cards: [Card<Item>]) -> Size {
+  proved require every card in cards { is_drawn_from(card, items) }
+  claim every a in 0..cards.size {
+    every b in 0..a { overlap(cards[a], cards[b]) <= result }
+  }
+
+  // Every pair of cards is compared, so the items are numbered first, and not hashed each time.
+  number_of = numbering(items)
+  numbered = cards.map(card => number_squares(card, items, number_of))
+  var largest: Size = 0
+  for a, numbers in numbered {
+    invariant every i in 0..a {
+      every b in 0..i { overlap(cards[i], cards[b]) <= largest }
+    }
+
+    is_on_card = marks(numbers, items.size)
+    for b in 0..a {
+      invariant every i in 0..a {
+        every j in 0..i { overlap(cards[i], cards[j]) <= largest }
+      }
+
+      invariant every j in 0..b { overlap(cards[a], cards[j]) <= largest }
+
+      shared = numbered[b].count(number => is_on_card[number])
+      prove shared == overlap(cards[a], cards[b])
+      largest = max(largest, shared)
+    }
+  }
+
+  largest
+}
+
+// Returns each item's position in the list.
+pub fn numbering<Item: Key + Copy + Owned>(items: [Item]) -> Map<Item, Size> {
+  claim every item in items { result.has(item) }
+  claim every item, number in result { number < items.size and items[number] == item }
+
+  var number_of = Map<Item, Size>()
+  for number, item in items { number_of[item] = number }
+  number_of
+}
+
+// A free square gets the number after the last item's.
+fn number_squares<Item: Key + Copy + Owned>(
+  card: [Item?],
+  items: [Item],
+  number_of: Map<Item, Size>,
+) -> List<Size> {
+  card.map(square => if square is some(item) { number_of[item] } else { items.size })
+}
+
+// Returns, for each number, whether it's one of these. A free square's number never is.
+fn marks(numbers: [Size], item_count: Size) -> List<Bool> {
+  claim result.size == item_count + 1
+  claim every number in 0..=item_count {
+    result[number] == (number < item_count and numbers.has(number))
+  }
+
+  var is_marked = List.filled(item_count + 1, false)
+  for number in numbers { is_marked[number] = number < item_count }
+  is_marked
+}
+
+// How many of the second card's items are also on the first.
+pub spec fn overlap<Item: Exact>(first: [Item?], second: [Item?]) -> Int {
+  second.count(square => square is not none and first.has(square))
+}
+
+pub spec fn is_drawn_from<Item: Exact>(card: [Item?], items: [Item]) -> Bool {
+  every square in card {
+    if square is some(item) { items.has(item) }
+  }
+}
