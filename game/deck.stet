@@ -1,0 +1,181 @@
+// A set of cards for one game, and the rules that every such set keeps.
+
+import ./card { Card, completed_pattern, completes, finishing_turns, has_won, is_by, stay_within }
+import ./grid { Grid, Pattern }
+import ./overlap { is_drawn_from, largest_overlap, overlap }
+
+// `overlap` is the most items that any two of the cards share.
+pub type Deck<Item: Key + Copy + Owned> {
+  pub readonly items: List<Item>,
+  pub readonly grid: Grid,
+  pub readonly patterns: List<Pattern>,
+  pub readonly cards: List<Card<Item>>,
+  pub readonly overlap: Size,
+}
+  claim @items.all_distinct(item => item)
+  claim stay_within(@patterns, @grid.is_free.size)
+  claim every card in @cards { fills(card, @grid) and is_drawn_from(card, @items) }
+
+  // No card has the same item twice, and no two cards are the same.
+  claim every card in @cards { has_no_repeat(card) }
+  claim @cards.all_distinct(card => card)
+
+  // No two cards share more items than the deck says.
+  claim every a in 0..@cards.size {
+    every b in 0..a { overlap(@cards[a], @cards[b]) <= @overlap }
+  }
+
+// The items and patterns can't make a game on this grid. A position counts from 0.
+pub type SetupError =
+  | repeated_item(position: Size)
+  | too_few_items(needed: Size)
+  | no_patterns
+  | pattern_of_other_grid(name: Text)
+  | pattern_needs_no_call(name: Text)
+
+pub SetupError is Shown {
+  fn text(self) -> Text {
+    match self {
+      :repeated_item(position) => "the item at position {position} is the same as an earlier one"
+      :too_few_items(needed) => "a card needs {needed} different items"
+      :no_patterns => "a game needs a winning pattern"
+      :pattern_of_other_grid(name) => "the pattern \"{name}\" is for a grid of another size"
+      :pattern_needs_no_call(name) => "the pattern \"{name}\" would win before the first call"
+    }
+  }
+}
+
+// Each case holds the card's position.
+pub type CardError = bad_card(Size) | repeated_card(Size)
+
+pub CardError is Shown {
+  fn text(self) -> Text {
+    match self {
+      :bad_card(card) => "card {card} doesn't fill the grid with different items from the list"
+      :repeated_card(card) => "card {card} is the same as an earlier one"
+    }
+  }
+}
+
+pub data NoSuchCard { card: Int }
+
+pub NoSuchCard is Shown {
+  fn text(self) -> Text { "the deck has no card {@card}" }
+}
+
+// Returns the deck of cards that you already have, such as ones that were dealt, printed and saved.
+pub fn Deck.of(
+  items: [Item],
+  grid: Grid,
+  patterns: [Pattern],
+  take cards: List<Card<Item>>,
+) -> Deck<Item> fails SetupError | CardError {
+  claim if succeeds {
+    result.items == items
+      and result.grid == grid
+      and result.patterns == patterns
+      and result.cards == old cards
+  }
+
+  check_setup(items, grid, patterns)
+  known = Set.of(items)
+  for position, card in cards {
+    if not is_good_card(card, grid, known) { fail CardError.bad_card(position) }
+  }
+
+  if find_repeat(cards) is some(position) { fail CardError.repeated_card(position) }
+  Deck { items, grid, patterns, overlap: largest_overlap(items, cards), cards }
+}
+
+// Judges a player's claim to have won. Returns the pattern that the called items complete on their
+// card, or none if the claim is wrong. If they complete several, it's the first in `patterns`.
+pub fn Deck.check_claim(self, card: Int, called: [Item]) -> Pattern? fails NoSuchCard {
+  claim succeeds == (0 <= card < @cards.size)
+  claim if succeeds {
+    (result is not none) == has_won(@cards[card], @patterns, called)
+  }
+
+  claim if succeeds and result is some(pattern) {
+    @patterns.has(pattern) and completes(@cards[card], pattern, called)
+  }
+
+  completed_pattern(@cards.get(card) else fail NoSuchCard { card }, @patterns, called)
+}
+
+// Returns the turn on which each card first completes a pattern, or none if these calls aren't
+// enough. The first call is turn 1.
+pub fn Deck.finishing_turns(self, calls: [Item]) -> List<Size?> {
+  claim result.size == @cards.size
+  claim every finish in result {
+    if finish is some(turn) { turn <= calls.size }
+  }
+
+  claim every i, card in @cards {
+    every turn in 0..=calls.size {
+      has_won(card, @patterns, calls[..turn]) == is_by(result[i], turn)
+    }
+  }
+
+  finishing_turns(@cards, @patterns, calls)
+}
+
+pub fn check_setup<Item: Key + Copy + Owned>(items: [Item], grid: Grid, patterns: [Pattern])
+    fails SetupError {
+  claim if succeeds {
+    items.all_distinct(item => item) and stay_within(patterns, grid.is_free.size)
+  }
+
+  if find_repeat(items) is some(position) { fail :repeated_item(position) }
+  if items.size < grid.items_per_card() { fail :too_few_items(grid.items_per_card()) }
+  if patterns.is_empty() { fail :no_patterns }
+  for pattern in patterns {
+    if not grid.fits(pattern) { fail :pattern_of_other_grid(pattern.name) }
+    if pattern.squares.all(square => grid.is_free[square]) {
+      fail :pattern_needs_no_call(pattern.name)
+    }
+  }
+}
+
+fn is_good_card<Item: Key + Copy + Owned>(card: [Item?], grid: Grid, known: Set<Item>) -> Bool {
+  claim result
+    == (fills(card, grid) and has_no_repeat(card) and every square in card {
+      if square is some(item) { known.has(item) }
+    })
+
+  if card.size != grid.is_free.size { return false }
+  var seen = Set<Item>()
+  for at, square in card {
+    invariant every item: Item { seen.has(item) == card[..at].has(some(item)) }
+
+    if (square is none) != grid.is_free[at] { return false }
+    item = square else continue
+    if not known.has(item) or seen.has(item) { return false }
+    _ = seen.add(item)
+  }
+
+  true
+}
+
+// Returns the position of the first value that equals an earlier one.
+pub fn find_repeat<T: Key + Copy + Owned>(values: [T]) -> Size? {
+  claim (result is none) == values.all_distinct(value => value)
+
+  var seen = Set<T>()
+  for position, value in values {
+    if not seen.add(value) { return position }
+  }
+
+  none
+}
+
+// Whether a card has an item on just the squares that aren't free.
+pub spec fn fills<Item: Exact>(card: [Item?], grid: Grid) -> Bool {
+  card.size == grid.is_free.size
+    and every at, square in card { (square is none) == grid.is_free[at] }
+}
+
+pub spec fn has_no_repeat<Item: Exact>(card: [Item?]) -> Bool {
+  every a in 0..card.size {
+    every b in 0..a { card[a] is none or card[a] != card[b] }
+  }
+}
