@@ -1,18 +1,86 @@
 // Deals bingo-style cards over any items, and plans calling orders that have one first winner.
+//
+// The code in search/ proposes cards and calls, and they're checked here before anyone gets them.
 
 pub module
 
-import ./game/card
-import ./game/deck
-import ./game/grid
+import random { Rng }
+import ./game/balance { has_even_use, is_balanced }
+import ./game/card as game_card
+import ./game/deck as game_deck
+import ./game/grid as game_grid
+import ./search/hands { Hand, count_possible_hands, even_hands }
 
-pub type Grid = grid.Grid
-pub type GridError = grid.GridError
-pub type Pattern = grid.Pattern
-pub type Place = grid.Place
+pub type Grid = game_grid.Grid
+pub type Place = game_grid.Place
+pub type Pattern = game_grid.Pattern
+pub type Card<Item> = game_card.Card<Item>
+pub type Deck<Item: Key + Copy + Owned> = game_deck.Deck<Item>
 
-pub type Card<Item> = card.Card<Item>
-pub type Deck<Item: Key + Copy + Owned> = deck.Deck<Item>
-pub type SetupError = deck.SetupError
-pub type CardError = deck.CardError
-pub type NoSuchCard = deck.NoSuchCard
+pub type GridError = game_grid.GridError
+pub type SetupError = game_deck.SetupError
+pub type CardError = game_deck.CardError
+pub type NoSuchCard = game_deck.NoSuchCard
+
+pub type DealError = no_cards | too_many_cards(most: Int)
+
+pub DealError is Shown {
+  fn text(self) -> Text {
+    match self {
+      :no_cards => "a deal needs at least one card"
+      :too_many_cards(most) =>
+        "these items make at most {most.with_noun("card", "different cards")}"
+    }
+  }
+}
+
+// Deals different cards that use the items as evenly as can be.
+pub fn deal<Item: Key + Copy + Owned>(
+  items: [Item],
+  grid: Grid,
+  patterns: [Pattern],
+  card_count: Int,
+  edit rng: Rng,
+) -> Deck<Item> fails SetupError | DealError {
+  claim if succeeds {
+    result.items == items
+      and result.grid == grid
+      and result.patterns == patterns
+      and result.cards.size == card_count
+  }
+
+  claim if succeeds { has_even_use(result.cards, items) }
+
+  game_deck.check_setup(items, grid, patterns)
+  hand_size = grid.items_per_card()
+  check_card_count(items.size, hand_size, card_count)
+
+  hands = even_hands(items.size, hand_size, card_count, edit rng)
+  cards = hands.map(hand => lay_out(hand, items, grid))
+  deck = Deck.of(items, grid, patterns, cards) catch e { panic("the dealer broke a rule: {e}") }
+  if deck.cards.size != card_count or not is_balanced(deck) { panic("the deal is uneven") }
+  deck
+}
+
+fn check_card_count(item_count: Size, hand_size: Size, card_count: Int) fails DealError {
+  if card_count < 1 { fail :no_cards }
+
+  // All the cards' items together have to be few enough to count as a size.
+  var most = (1 << 56) / hand_size
+  if count_possible_hands(item_count, hand_size) is some(possible) { most = min(most, possible) }
+  if card_count > most { fail :too_many_cards(most) }
+}
+
+fn lay_out<Item: Key + Copy + Owned>(hand: Hand, items: [Item], grid: Grid) -> Card<Item> {
+  var card = Card<Item>(), placed = 0
+  for is_free in grid.is_free {
+    if is_free {
+      card.push(none)
+    } else {
+      card.push(items[hand[placed]])
+      placed += 1
+    }
+  }
+
+  card
+}

@@ -1,0 +1,90 @@
+// Deals hands that are all different, and that use the items evenly.
+
+import random { Rng }
+
+// The items on a card's squares, apart from the free ones. An item is its position in the deck's
+// list.
+pub type Hand = List<Size>
+
+// Returns how many different hands there are, or none if that's more than an Int holds.
+pub fn count_possible_hands(item_count: Size, hand_size: Size) -> Int? {
+  var count = 1
+  for taken in 0..hand_size { count = try count.checked_mul(item_count - taken) }
+  count
+}
+
+pub fn even_hands(
+  item_count: Size,
+  hand_size: Size,
+  hand_count: Size,
+  edit rng: Rng,
+) -> List<Hand> {
+  require 1 <= hand_size <= item_count
+  require count_possible_hands(item_count, hand_size) is not some(most) or hand_count <= most
+
+  hands = draw_from_bag(item_count, hand_size, hand_count, edit rng)
+  if Set.of(hands).size == hand_count { return hands }
+
+  // Chance only repeats a hand when there are few to choose from, and then it would do so again.
+  rotate_hands(item_count, hand_size, hand_count, edit rng)
+}
+
+// Draws at random from a bag of all the items, which is only refilled once it's empty.
+fn draw_from_bag(item_count: Size, hand_size: Size, hand_count: Size, edit rng: Rng) -> List<Hand> {
+  var hands = List<Hand>(), bag = List<Size>()
+  for _ in 0..hand_count {
+    var hand = bag.split_off(max(bag.size - hand_size, 0))
+    if hand.size < hand_size {
+      held = Set.of(hand)
+      bag = shuffled_numbers(item_count, edit rng).filter(item => not held.has(item))
+      hand.append(bag.split_off(bag.size - (hand_size - hand.size)))
+      bag.extend(held.keys())
+      rng.shuffle(edit bag)
+    }
+
+    rng.shuffle(edit hand)
+    hands.push(hand)
+  }
+
+  hands
+}
+
+// Works even if every possible hand is needed. With the items in a ring, moving each item of a hand
+// the same number of steps along gives another hand. A hand's full set of these rotations uses
+// every item equally, and has just one hand that begins with item 0, which stands for the set.
+fn rotate_hands(item_count: Size, hand_size: Size, hand_count: Size, edit rng: Rng) -> List<Hand> {
+  ring = shuffled_numbers(item_count, edit rng)
+  run = numbers(hand_size)
+  later_items = numbers(item_count).split_off(1)
+  var bases = Set.of([run])
+  while bases.size * item_count < hand_count {
+    _ = bases.add([Size(0)] + rng.sample(later_items, hand_size - 1))
+  }
+
+  var hands = List<Hand>()
+  for base in bases.keys()[1..] {
+    for steps in 0..item_count { hands.push(rotated(base, steps, ring)) }
+  }
+
+  // The last set may be cut short. It stays even because its hands are runs that lie end to end
+  // around the ring. Whenever they come back to where they began, they move on by one.
+  runs_per_cycle = item_count / item_count.gcd(hand_size)
+  for at in 0..hand_count - hands.size {
+    hands.push(rotated(run, at * hand_size + at / runs_per_cycle, ring))
+  }
+
+  rng.shuffle(edit hands)
+  hands
+}
+
+fn rotated(hand: Hand, steps: Size, ring: [Size]) -> Hand {
+  hand.map(item => ring[(item + steps) % ring.size])
+}
+
+pub fn numbers(count: Size) -> List<Size> { List<Size>.filled_by(count, number => number) }
+
+pub fn shuffled_numbers(count: Size, edit rng: Rng) -> List<Size> {
+  var shuffled = numbers(count)
+  rng.shuffle(edit shuffled)
+  shuffled
+}

@@ -1,0 +1,30 @@
+import random
+
+fn expect_even_and_distinct(hands: [Hand], item_count: Size, hand_size: Size, hand_count: Size) {
+  expect hands.size == hand_count and Set.of(hands).size == hand_count
+  expect hands.all(hand => hand.size == hand_size and Set.of(hand).size == hand_size)
+
+  fewest = hand_size * hand_count / item_count
+  for item in 0..item_count {
+    expect fewest <= hands.count(hand => hand.has(item)) <= fewest + 1
+  }
+}
+
+test "any number of hands can be dealt, up to all that there are" {
+  item_count = each(1..=6)
+  hand_size = each(1..=min(item_count, 4))
+  var rng = random.new(1)
+  for hand_count in 1..=(count_possible_hands(item_count, hand_size) else 0) {
+    hands = even_hands(item_count, hand_size, hand_count, edit rng)
+    expect_even_and_distinct(hands, item_count, hand_size, hand_count)
+  }
+}
+
+test "the bag is even, however often it's refilled" (seed: Int) {
+  var rng = random.new(seed)
+  item_count = rng.between(24, 80)
+  expect_even_and_distinct(draw_from_bag(item_count, 24, 30, edit rng), item_count, 24, 30)
+}
+
+expect count_possible_hands(5, 3) == 60
+expect count_possible_hands(75, 24) is none
