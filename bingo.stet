@@ -9,6 +9,8 @@ import ./game/balance { has_even_use, is_balanced }
 import ./game/card as game_card
 import ./game/deck as game_deck
 import ./game/grid as game_grid
+import ./game/overlap { overlap }
+import ./search/trading { lower_overlap, overlap_floor }
 import ./search/hands { Hand, count_possible_hands, even_hands }
 
 pub type Grid = game_grid.Grid
@@ -22,7 +24,11 @@ pub type SetupError = game_deck.SetupError
 pub type CardError = game_deck.CardError
 pub type NoSuchCard = game_deck.NoSuchCard
 
-pub type DealError = no_cards | too_many_cards(most: Int)
+pub type DealError =
+  | no_cards
+  | too_many_cards(most: Int)
+  | overlap_impossible(floor: Int)
+  | overlap_not_reached(best: Int)
 
 pub DealError is Shown {
   fn text(self) -> Text {
@@ -30,17 +36,25 @@ pub DealError is Shown {
       :no_cards => "a deal needs at least one card"
       :too_many_cards(most) =>
         "these items make at most {most.with_noun("card", "different cards")}"
+      :overlap_impossible(floor) => "two of these cards must share {floor} or more items"
+      :overlap_not_reached(best) => "the least overlap found within max_trades was {best}"
     }
   }
 }
 
-// Deals different cards that use the items as evenly as can be.
+// Deals different cards that use the items as evenly as can be. No two share more than
+// `max_overlap` items. If there's no such limit, they share as few as the search can manage.
+//
+// The search lowers the overlap by one at a time, and tries up to `max_trades` trades of items
+// between cards for each step.
 pub fn deal<Item: Key + Copy + Owned>(
   items: [Item],
   grid: Grid,
   patterns: [Pattern],
   card_count: Int,
   edit rng: Rng,
+  max_overlap: Int? = none,
+  max_trades: Size = 20_000,
 ) -> Deck<Item> fails SetupError | DealError {
   claim if succeeds {
     result.items == items
@@ -50,15 +64,28 @@ pub fn deal<Item: Key + Copy + Owned>(
   }
 
   claim if succeeds { has_even_use(result.cards, items) }
+  claim if succeeds and max_overlap is some(limit) {
+    every a in 0..card_count {
+      every b in 0..a { overlap(result.cards[a], result.cards[b]) <= limit }
+    }
+  }
 
   game_deck.check_setup(items, grid, patterns)
   hand_size = grid.items_per_card()
   check_card_count(items.size, hand_size, card_count)
+  floor = overlap_floor(items.size, hand_size, card_count)
+  goal = max_overlap else floor
+  if goal < floor { fail DealError.overlap_impossible(floor) }
 
-  hands = even_hands(items.size, hand_size, card_count, edit rng)
+  var hands = even_hands(items.size, hand_size, card_count, edit rng)
+  hands = lower_overlap(hands, items.size, goal, max_trades, edit rng)
   cards = hands.map(hand => lay_out(hand, items, grid))
   deck = Deck.of(items, grid, patterns, cards) catch e { panic("the dealer broke a rule: {e}") }
   if deck.cards.size != card_count or not is_balanced(deck) { panic("the deal is uneven") }
+  if max_overlap is some(limit) and deck.overlap > limit {
+    fail DealError.overlap_not_reached(deck.overlap)
+  }
+
   deck
 }
 

@@ -1,0 +1,161 @@
+// Lowers the overlap between hands by trading items, one for one, which leaves each item's use as
+// it was.
+
+import random { Rng }
+import ./hands { Hand, numbers }
+
+// A trade that makes things worse is made this often, so that the search can leave a dead end.
+const setback_chance = 0.001
+
+// Returns an overlap that some two hands of any even deal must reach. An item that's in n hands is
+// shared by n(n - 1)/2 pairs of them, and some pair has at least the average of all that sharing.
+pub fn overlap_floor(item_count: Size, hand_size: Size, hand_count: Size) -> Int {
+  if hand_count < 2 { return 0 }
+  total_uses = i128(hand_size) * hand_count
+  uses = total_uses / item_count
+  sharing = item_count * count_pairs(uses) + total_uses % item_count * uses
+  pairs = count_pairs(hand_count)
+  Int((sharing + pairs - 1) / pairs)
+}
+
+fn count_pairs(count: i128) -> i128 { count * (count - 1) / 2 }
+
+// Lowers the largest overlap by one at a time, until it's at the goal or `max_trades` tries haven't
+// lowered it. Returns the best hands that it reached. Hands that were all different still are.
+pub fn lower_overlap(
+  take hands: List<Hand>,
+  item_count: Size,
+  goal: Int,
+  max_trades: Size,
+  edit rng: Rng,
+) -> List<Hand> {
+  var market = Market(hands, item_count)
+  for limit in reverse goal..market.largest_overlap() {
+    if not market.reach(limit, max_trades, edit rng) { break }
+    hands = market.hands
+  }
+
+  hands
+}
+
+// `holders` has, for each item, the positions of the hands that hold it.
+type Market { hands: List<Hand>, holders: List<List<Size>> }
+
+// One side of a trade. `shared` counts the items that its hand shares with each other hand.
+type Trader { hand: Size, shared: List<Int> }
+
+// An item to give, and how much giving it would add to the overlaps that are beyond the limit.
+type Offer { item: Size, cost: Int }
+
+fn Market.new(hands: [Hand], item_count: Size) -> Market {
+  var holders = List.filled(item_count, List<Size>())
+  for position, hand in hands {
+    for item in hand { holders[item].push(position) }
+  }
+
+  Market { hands: copy hands, holders }
+}
+
+fn Market.trader(self, hand: Size) -> Trader {
+  var shared = List.filled(@hands.size, 0)
+  for item in @hands[hand] {
+    for holder in @holders[item] { shared[holder] += 1 }
+  }
+
+  shared[hand] = 0
+  Trader { hand, shared }
+}
+
+fn Trader.exceeds(self, limit: Int) -> Bool { @shared.any(count => count > limit) }
+
+fn Market.largest_overlap(self) -> Int {
+  numbers(@hands.size).filter_map(hand => @trader(hand).shared.max()).max() else 0
+}
+
+// Trades until no two hands share more than the limit. Returns false if it runs out of tries.
+fn Market.reach(edit self, limit: Int, max_trades: Size, edit rng: Rng) -> Bool {
+  // Of any two hands that share too much, at least one is waiting here.
+  var waiting = Deque<Size>(), is_waiting = List.filled(@hands.size, true), trades_left = max_trades
+  for hand in 0..@hands.size { waiting.push_back(hand) }
+
+  while waiting.pop_front() is some(hand) {
+    decreases 2 * trades_left + waiting.size
+
+    is_waiting[hand] = false
+    var first = @trader(hand)
+    if not first.exceeds(limit) { continue }
+    if trades_left == 0 { return false }
+    trades_left -= 1
+
+    var second = @trader((hand + rng.between(1, @hands.size - 1)) % @hands.size)
+    @try_trade(edit first, edit second, limit, edit rng)
+    for trader in [first, second] {
+      if trader.exceeds(limit) and not is_waiting[trader.hand] {
+        is_waiting[trader.hand] = true
+        waiting.push_back(trader.hand)
+      }
+    }
+  }
+
+  true
+}
+
+// Each side gives the item that helps most. The trade is usually undone if it does harm overall.
+fn Market.try_trade(edit self, edit first: Trader, edit second: Trader, limit: Int, edit rng: Rng) {
+  first_only = @hands[first.hand].filter(item => not @hands[second.hand].has(item))
+  second_only = @hands[second.hand].filter(item => not @hands[first.hand].has(item))
+  if first_only.is_empty() { return }
+
+  given = @best_offer(first_only, first, second, limit, edit rng)
+  @shift_sharing(given.item, edit first, edit second)
+  taken = @best_offer(second_only, second, first, limit, edit rng)
+  if given.cost + taken.cost > 0 and not rng.chance(setback_chance) {
+    @shift_sharing(given.item, edit second, edit first)
+    return
+  }
+
+  @shift_sharing(taken.item, edit second, edit first)
+  substitute(edit @hands[first.hand], given.item, taken.item)
+  substitute(edit @hands[second.hand], taken.item, given.item)
+  substitute(edit @holders[given.item], first.hand, second.hand)
+  substitute(edit @holders[taken.item], second.hand, first.hand)
+}
+
+fn Market.best_offer(
+  self,
+  items: [Size],
+  giver: Trader,
+  receiver: Trader,
+  limit: Int,
+  edit rng: Rng,
+) -> Offer {
+  var offers =
+    items.map(item => Offer { item, cost: @cost_of_giving(item, giver, receiver, limit) })
+  rng.shuffle(edit offers)  // This breaks ties by chance.
+  offers.min_by(offer => offer.cost) else panic("each side has an item that the other lacks")
+}
+
+fn Market.cost_of_giving(self, item: Size, giver: Trader, receiver: Trader, limit: Int) -> Int {
+  var cost = 0
+  for holder in @holders[item] {
+    if holder != giver.hand {
+      cost += Int(receiver.shared[holder] >= limit) - Int(giver.shared[holder] > limit)
+    }
+  }
+
+  cost
+}
+
+// Counts an item as shared with its other holders by the receiver, and no longer by the giver.
+fn Market.shift_sharing(self, item: Size, edit giver: Trader, edit receiver: Trader) {
+  for holder in @holders[item] {
+    if holder != giver.hand and holder != receiver.hand {
+      giver.shared[holder] -= 1
+      receiver.shared[holder] += 1
+    }
+  }
+}
+
+fn substitute(edit values: List<Size>, from: Size, to: Size) {
+  values[values.find(from) else panic("the hands and their holders agree")] = to
+}
