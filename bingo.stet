@@ -9,7 +9,11 @@ import ./game/balance { has_even_use, is_balanced }
 import ./game/card as game_card
 import ./game/deck as game_deck
 import ./game/grid as game_grid
-import ./game/overlap { overlap }
+import ./game/overlap { numbering, overlap }
+import ./game/round as game_round {
+  calls_each_item_once, has_one_first_winner, has_true_finishing_turns,
+}
+import ./search/calling { Line, Stretch, find_calls }
 import ./search/trading { lower_overlap, overlap_floor }
 import ./search/hands { Hand, count_possible_hands, even_hands }
 
@@ -18,6 +22,7 @@ pub type Place = game_grid.Place
 pub type Pattern = game_grid.Pattern
 pub type Card<Item> = game_card.Card<Item>
 pub type Deck<Item: Key + Copy + Owned> = game_deck.Deck<Item>
+pub type Round<Item: Owned> = game_round.Round<Item>
 
 pub type GridError = game_grid.GridError
 pub type SetupError = game_deck.SetupError
@@ -110,4 +115,65 @@ fn lay_out<Item: Key + Copy + Owned>(hand: Hand, items: [Item], grid: Grid) -> C
   }
 
   card
+}
+
+pub type PlanError = bad_stretch | impossible | not_found
+
+pub PlanError is Shown {
+  fn text(self) -> Text {
+    match self {
+      :bad_stretch =>
+        "the earliest turn has to be at least 1, and not after the latest turn or the last call"
+      :impossible => "no card can be the only winner by the latest turn"
+      :not_found => "no order with one first winner in that stretch was found within max_attempts"
+    }
+  }
+}
+
+// Plans a calling order in which exactly one card wins first, on a turn from `earliest` to
+// `latest`. The first call is turn 1. Chance picks the winner, so each call of `plan` gives a new
+// round for the same cards.
+//
+// `impossible` means that there's no such order. `not_found` means that there may be one, which an
+// earlier stretch or more attempts could find.
+pub fn plan<Item: Key + Copy + Owned>(
+  deck: Deck<Item>,
+  earliest: Int,
+  latest: Int,
+  edit rng: Rng,
+  max_attempts: Size = 200,
+) -> Round<Item> fails PlanError {
+  claim if succeeds { has_one_first_winner(result, deck) }
+  claim if succeeds { earliest <= result.winning_turn <= latest }
+  claim if succeeds { calls_each_item_once(result, deck) }
+  claim if succeeds { has_true_finishing_turns(result, deck) }
+
+  last_turn = min(latest, deck.items.size)
+  if not (1 <= earliest <= last_turn) { fail :bad_stretch }
+  stretch = Stretch { earliest, latest: last_turn }
+  calls = match find_calls(lines_of(deck), deck.items.size, stretch, max_attempts, edit rng) {
+    :found(numbers) => numbers.map(number => deck.items[number])
+    :impossible => fail :impossible
+    :gave_up => fail :not_found
+  }
+
+  round = game_round.play(deck, calls) else panic("the planned calls have no sole winner")
+  if not (earliest <= round.winning_turn <= latest) {
+    panic("the planned win is outside the stretch")
+  }
+
+  round
+}
+
+fn lines_of<Item: Key + Copy + Owned>(deck: Deck<Item>) -> List<Line> {
+  number_of = numbering(deck.items)
+  var lines = List<Line>()
+  for position, card in deck.cards {
+    for pattern in deck.patterns {
+      items = pattern.squares.filter_map(square => card[square]).map(item => number_of[item])
+      lines.push(Line { card: position, items })
+    }
+  }
+
+  lines
 }

@@ -64,3 +64,62 @@ test "cards share nothing if there are items enough" {
 test "a search that can't meet the limit says how near it came" {
   expect deal_balls(11, Grid(1, 3), 18, max_overlap: 1) fails DealError.overlap_not_reached(2)
 }
+
+fn plan_round(deck: Deck<Int>, earliest: Int, latest: Int, seed: Int = 1) -> Round<Int> {
+  var rng = random.new(seed)
+  plan(deck, earliest, latest, edit rng)
+}
+
+// Returns the cards whose claims would be accepted.
+fn winners(deck: Deck<Int>, called: [Int]) -> List<Int> {
+  var accepted = List<Int>()
+  for card in 0..deck.cards.size {
+    if deck.check_claim(card, called) is not none { accepted.push(card) }
+  }
+
+  accepted
+}
+
+test "the one first winner comes on the very turn that's asked for" {
+  deck = deal_balls(75, classic(), 30)
+  turn = each(4, 5, 20, 35)
+  round = plan_round(deck, turn, turn)
+  expect round.winning_turn == turn and round.finishing_turns[round.winner] == turn
+  expect round.calls.sorted() == balls(75)
+  expect winners(deck, round.calls[..turn - 1]) == []
+  expect winners(deck, round.calls[..turn]) == [round.winner]
+}
+
+test "over many rounds, every card wins its share, on any turn of the stretch" {
+  deck = deal_balls(20, Grid(3, 3), 5)
+  var rng = random.new(1), wins = [0; 5], turns = Set<Int>()
+  for _ in 0..500 {
+    round = plan(deck, 5, 8, edit rng)
+    wins[round.winner] += 1
+    _ = turns.add(round.winning_turn)
+  }
+
+  expect wins.all(count => 70 <= count <= 130)
+  expect turns.keys().sorted() == [5, 6, 7, 8]
+}
+
+test "a stretch has to hold a turn of the game, but may run past its end" {
+  deck = deal_balls(20, Grid(3, 3), 5)
+  (earliest, latest) = each((0, 5), (6, 5), (21, 30), (Int.min_value(), Int.max_value()))
+  expect plan_round(deck, earliest, latest) fails :bad_stretch
+  expect plan_round(deck, 5, Int.max_value()).winning_turn >= 5
+}
+
+test "nobody can win before the shortest pattern is called" {
+  expect plan_round(deal_balls(75, classic(), 30), 1, 3) fails :impossible
+}
+
+test "cards with the same items always tie for a full card" {
+  var rng = random.new(1)
+  deck = deal(balls(24), classic(), [classic().full_card()], 2, edit rng)
+  expect plan_round(deck, 1, 24) fails :impossible
+}
+
+test "a search that can't hold off the win for long enough says so" {
+  expect plan_round(deal_balls(20, Grid(3, 3), 5), 20, 20) fails :not_found
+}

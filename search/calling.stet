@@ -1,0 +1,94 @@
+// Searches for a calling order in which one card wins first, within a stretch of turns.
+
+import random { Rng }
+import ./hands { numbers }
+import ./safe_calls { choose_safe_calls }
+
+// One way for a card to win: the items that one pattern needs on it.
+pub data Line { card: Size, items: List<Size> }
+
+// Turns count from 1, and both ends are included.
+pub data Stretch { earliest: Size, latest: Size }
+
+pub type Outcome = found(List<Size>) | impossible | gave_up
+
+// Each attempt picks a line to win, and calls other items around it that complete no other line.
+// The lines take turns in a random order, so that no card is favored for its place in the deck.
+pub fn find_calls(
+  lines: [Line],
+  item_count: Size,
+  stretch: Stretch,
+  max_attempts: Size,
+  edit rng: Rng,
+) -> Outcome {
+  require 1 <= stretch.earliest <= stretch.latest <= item_count
+
+  var short_lines = numbers(lines.size).filter(at => lines[at].items.size <= stretch.latest)
+  rng.shuffle(edit short_lines)
+  var waiting = Deque<Size>(), attempts_left = max_attempts
+  for at in short_lines { waiting.push_back(at) }
+
+  while waiting.pop_front() is some(at) {
+    decreases attempts_left + waiting.size
+
+    if not can_win_first(lines[at], lines, item_count) { continue }
+    if attempts_left == 0 { return :gave_up }
+    attempts_left -= 1
+    if attempt(lines[at], lines, item_count, stretch, edit rng) is some(calls) {
+      return :found(calls)
+    }
+
+    waiting.push_back(at)
+  }
+
+  :impossible
+}
+
+// A line is no use if its own items complete another card's line. Nor is it if they complete a
+// shorter line on its own card, which gets its own attempts.
+fn can_win_first(line: Line, lines: [Line], item_count: Size) -> Bool {
+  is_needed = marks(line.items, item_count)
+  not lines.any(other => {
+    (other.card != line.card or other.items.size < line.items.size)
+      and other.items.all(item => is_needed[item])
+  })
+}
+
+fn attempt(
+  line: Line,
+  lines: [Line],
+  item_count: Size,
+  stretch: Stretch,
+  edit rng: Rng,
+) -> List<Size>? {
+  is_needed = marks(line.items, item_count)
+  winning_call = rng.choice(line.items) else panic("every pattern needs a call")
+
+  // The winner may complete several of its lines at once, but only with the winning call.
+  traps = lines
+    .filter(other => other.card != line.card or not other.items.has(winning_call))
+    .map(other => other.items.filter(item => not is_needed[item]))
+
+  fewest = max(stretch.earliest - line.items.size, 0)
+  wanted = rng.between(fewest, stretch.latest - line.items.size)
+  spare_items = numbers(item_count).filter(item => not is_needed[item])
+  extras = choose_safe_calls(spare_items, traps, item_count, wanted, edit rng)
+  if extras.size < fewest { return none }
+  order_calls(extras + line.items, winning_call, item_count, edit rng)
+}
+
+// Returns all the items: those that are called by the winning turn, and then the rest.
+fn order_calls(opening: [Size], winning_call: Size, item_count: Size, edit rng: Rng) -> List<Size> {
+  is_opening = marks(opening, item_count)
+  var before = opening.filter(item => item != winning_call)
+  var after = numbers(item_count).filter(item => not is_opening[item])
+  rng.shuffle(edit before)
+  rng.shuffle(edit after)
+  before + [winning_call] + after
+}
+
+fn marks(items: [Size], item_count: Size) -> List<Bool> {
+  var is_marked = List.filled(item_count, false)
+  for item in items { is_marked[item] = true }
+  is_marked
+}

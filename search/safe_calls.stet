@@ -1,0 +1,69 @@
+// Chooses items to call without completing any trap. A trap is a set of items that would make a
+// card win if they were all called.
+
+import random { Rng }
+
+// Returns `wanted` of the candidates, or fewer if it finds no more that are safe together.
+pub fn choose_safe_calls(
+  take candidates: List<Size>,
+  take traps: List<List<Size>>,
+  item_count: Size,
+  wanted: Size,
+  edit rng: Rng,
+) -> List<Size> {
+  var choice = Choice(traps, item_count)
+  rng.shuffle(edit candidates)
+  choice.fill(candidates, wanted)
+  candidates.filter(item => choice.is_called[item])
+}
+
+// `uncalled` counts each trap's items that aren't called, and never reaches 0. `danger` counts, for
+// each item, the traps that lack only that item.
+type Choice {
+  traps: List<List<Size>>,
+  uncalled: List<Int>,
+  traps_with: List<List<Size>>,
+  is_called: List<Bool>,
+  danger: List<Int>,
+  call_count: Int,
+}
+
+fn Choice.new(take traps: List<List<Size>>, item_count: Size) -> Choice {
+  require traps.all(trap => not trap.is_empty())
+
+  var traps_with = List.filled(item_count, List<Size>()), danger = List.filled(item_count, 0)
+  for position, trap in traps {
+    for item in trap { traps_with[item].push(position) }
+    if trap is [only] { danger[only] += 1 }
+  }
+
+  uncalled = traps.map(trap => Int(trap.size))
+  Choice {
+    traps,
+    uncalled,
+    traps_with,
+    is_called: List.filled(item_count, false),
+    danger,
+    call_count: 0,
+  }
+}
+
+// Calls each candidate that's safe, until there are enough.
+fn Choice.fill(edit self, candidates: [Size], wanted: Size) {
+  for item in candidates {
+    if @call_count < wanted and not @is_called[item] and @danger[item] == 0 { @call(item) }
+  }
+}
+
+fn Choice.call(edit self, item: Size) {
+  @is_called[item] = true
+  @call_count += 1
+  for trap in @traps_with[item] {
+    @uncalled[trap] -= 1
+    if @uncalled[trap] == 1 { @danger[@last_uncalled(trap)] += 1 }
+  }
+}
+
+fn Choice.last_uncalled(self, trap: Size) -> Size {
+  @traps[trap].first_where(item => not @is_called[item]) else panic("no trap is ever complete")
+}
