@@ -82,7 +82,7 @@ fn winners(deck: Deck<Int>, called: [Int]) -> List<Int> {
 
 test "the one first winner comes on the very turn that's asked for" {
   deck = deal_balls(75, classic(), 30)
-  turn = each(4, 5, 20, 35)
+  turn = each(4, 5, 20, 35, 43)
   round = plan_round(deck, turn, turn)
   expect round.winning_turn == turn and round.finishing_turns[round.winner] == turn
   expect round.calls.sorted() == balls(75)

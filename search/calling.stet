@@ -72,7 +72,7 @@ fn attempt(
   fewest = max(stretch.earliest - line.items.size, 0)
   wanted = rng.between(fewest, stretch.latest - line.items.size)
   spare_items = numbers(item_count).filter(item => not is_needed[item])
-  extras = choose_safe_calls(spare_items, traps, item_count, wanted, edit rng)
+  extras = choose_safe_calls(spare_items, traps, item_count, fewest, wanted, edit rng)
   if extras.size < fewest { return none }
   order_calls(extras + line.items, winning_call, item_count, edit rng)
 }
