@@ -1,0 +1,148 @@
+// Plays small random games, as a user would, and compares them with a slow model of the rules.
+
+import bingo { Card, DealError, Deck, Grid, Place }
+import random { Rng }
+
+// The model has its own record of each pattern's places, and calls nothing of the package's.
+data Game {
+  words: List<Text>,
+  rows: Int,
+  columns: Int,
+  free: List<Place>,
+  patterns: List<List<Place>>,
+}
+
+fn random_game(most_words: Int, edit rng: Rng) -> Game {
+  rows = rng.between(1, 2)
+  columns = rng.between(2, 3)
+  var places = List<Place>()
+  for row in 0..rows {
+    for column in 0..columns { places.push((row, column)) }
+  }
+
+  rng.shuffle(edit places)
+  free = copy places[..rng.between(max(places.size - most_words, 0), 1)]
+
+  // Patterns may repeat, or hold one another, but each needs a call.
+  var patterns = List<List<Place>>()
+  for _ in 0..rng.between(1, 3) {
+    pattern = rng.sample(places, rng.between(1, places.size))
+    patterns.push(if pattern == free { places } else { pattern })
+  }
+
+  words = List<Text>.filled_by(rng.between(places.size - free.size, most_words), n => "word {n}")
+  Game { words, rows, columns, free, patterns }
+}
+
+fn Game.deal(self, card_count: Int, max_overlap: Int?, edit rng: Rng) -> Deck<Text> {
+  grid = Grid(@rows, @columns, @free)
+  var patterns = List<bingo.Pattern>()
+  for at, places in @patterns { patterns.push(grid.pattern("{at}", places)) }
+  bingo.deal(@words, grid, patterns, card_count, edit rng, max_overlap, max_trades: 50)
+}
+
+// Deals up to `most_cards`, or as many as there are.
+fn Game.some_deck(self, most_cards: Int, edit rng: Rng) -> Deck<Text> {
+  card_count = rng.between(1, min(most_cards, @count_layouts()))
+  @deal(card_count, none, edit rng)
+}
+
+fn Game.count_layouts(self) -> Int {
+  var count = 1
+  for filled in 0..@rows * @columns - @free.size { count *= @words.size - filled }
+  count
+}
+
+fn Game.has_won(self, card: Card<Text>, called: [Text]) -> Bool {
+  @patterns.any(places => places.all(place => {
+    @free.has(place) or called.any(word => card[place.0 * @columns + place.1] == word)
+  }))
+}
+
+fn Game.finishing_turn(self, card: Card<Text>, calls: [Text]) -> Int {
+  var turn = 0
+  while not @has_won(card, calls[..turn]) { turn += 1 }
+  turn
+}
+
+// Returns every turn on which some calling order has one first winner.
+fn Game.sole_winning_turns(self, cards: [Card<Text>]) -> Set<Int> {
+  var turns = Set<Int>()
+  for calls in all_orders(@words) {
+    finishes = cards.map(card => @finishing_turn(card, calls)).sorted()
+    if finishes.size == 1 or finishes[0] < finishes[1] { _ = turns.add(finishes[0]) }
+  }
+
+  turns
+}
+
+fn all_orders(words: [Text]) -> List<List<Text>> {
+  if words.is_empty() { return [[]] }
+  words.flat_map(
+    first => all_orders(words.filter(word => word != first)).map(rest => [first] + rest)
+  )
+}
+
+fn words_on(card: Card<Text>) -> Set<Text> { Set.of(card.filter_map(square => square)) }
+
+test "a deal keeps every rule, or says why it can't" (seed: Int) {
+  var rng = random.new(seed)
+  game = random_game(10, edit rng)
+  card_count = rng.between(1, 12)
+  card_size = game.rows * game.columns - game.free.size
+  limit = rng.between(0, card_size)
+  deck = game.deal(card_count, limit, edit rng) catch DealError(problem) {
+    match problem {
+      :too_many_cards(most) => expect most == game.count_layouts() and most < card_count
+      :overlap_impossible(least) | :overlap_not_reached(least) => expect limit < least <= card_size
+      :no_cards => expect false
+    }
+
+    return
+  }
+
+  expect deck.cards.size == card_count and Set.of(deck.cards).size == card_count
+  for at, card in deck.cards {
+    expect words_on(card).size == card_size and Set.of(game.words).has_all(words_on(card))
+    expect game.free.all(((row, column)) => card[row * game.columns + column] is none)
+    expect deck.cards[..at].all(other => words_on(card).intersection(words_on(other)).size <= limit)
+  }
+
+  uses = game.words.map(word => deck.cards.count(card => words_on(card).has(word))).sorted()
+  expect uses[uses.size - 1] - uses[0] <= 1
+}
+
+test "a claim is accepted exactly when the calls complete a pattern" (seed: Int) {
+  var rng = random.new(seed)
+  game = random_game(10, edit rng)
+  deck = game.some_deck(4, edit rng)
+
+  // Some calls are repeated, and some aren't in the game at all.
+  called = List<Text>.filled_by(rng.below(12), _ => "word {rng.below(11)}")
+  for at, card in deck.cards {
+    is_winner = game.has_won(card, called)
+    expect (deck.check_claim(at, called) is not none) == is_winner
+    expect deck.finishing_turns(called)[at]
+      == if is_winner { some(game.finishing_turn(card, called)) } else { none }
+  }
+}
+
+test "in a small game, a plan is found exactly when there is one" (seed: Int) {
+  var rng = random.new(seed)
+  game = random_game(5, edit rng)
+  deck = game.some_deck(5, edit rng)
+  earliest = rng.between(1, game.words.size)
+  latest = rng.between(earliest, game.words.size)
+  possible = game.sole_winning_turns(deck.cards)
+  round = bingo.plan(deck, earliest, latest, edit rng) catch problem {
+    expect not possible.any(turn => earliest <= turn <= latest)
+    expect problem == if possible.any(turn => turn <= latest) { :not_found } else { :impossible }
+    return
+  }
+
+  finishes = deck.cards.map(card => game.finishing_turn(card, round.calls))
+  expect round.calls.sorted() == game.words.sorted()
+  expect round.finishing_turns == finishes
+  expect earliest <= round.winning_turn <= latest and finishes[round.winner] == round.winning_turn
+  expect finishes.count(turn => turn <= round.winning_turn) == 1
+}
