@@ -13,3 +13,16 @@
 5. If a search finds nothing, I'm told so. I'm never handed cards or calls that break these rules.
 6. A claim is accepted exactly when the called items complete a winning pattern on that card.
 7. A card's finishing turn is the first turn on which its claim would be accepted.
+
+## Other rules
+- An item that's listed twice is refused, and not merged. Items are compared exactly, so "Cat" and "cat" are two items.
+- A pattern is refused if it has only free squares, or was made for a grid of another size.
+- A free square isn't an item, so it doesn't count toward overlap.
+- A grid of one row or one column has just one line.
+- Given an overlap limit, a deal stops as soon as it meets it.
+- Any item can be on any square. There are no B-I-N-G-O column ranges.
+- A stretch includes both its ends. It may run past the last call, but has to begin at a turn of the game.
+- Chance picks the winning turn within the stretch. If the win can't be held off that long, it comes sooner, but still in the stretch.
+- Only the first win is planned. Cards that finish later may tie.
+- A claim ignores the order of the calls, repeated calls and items that aren't in the game. It's still accepted if it's made late.
+- A claim for a card that isn't in the deck fails with `NoSuchCard`, and isn't just turned down.
