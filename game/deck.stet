@@ -2,7 +2,7 @@
 
 import ./card { Card, completed_pattern, completes, finishing_turns, has_won, is_by, stay_within }
 import ./grid { Grid, Pattern }
-import ./overlap { is_drawn_from, largest_overlap, overlap }
+import ./overlap { is_drawn_from, largest_overlap, overlap, some_two_share }
 
 // `overlap` is the most items that any two of the cards share.
 pub type Deck<Item: Key + Copy + Owned> {
@@ -20,7 +20,8 @@ pub type Deck<Item: Key + Copy + Owned> {
   claim every card in @cards { has_no_repeat(card) }
   claim @cards.all_distinct(card => card)
 
-  // No two cards share more items than the deck says.
+  // No two cards share more items than the deck says, and some two share that many.
+  claim @overlap == 0 or some_two_share(@cards, @overlap)
   claim every a in 0..@cards.size {
     every b in 0..a { overlap(@cards[a], @cards[b]) <= @overlap }
   }

@@ -9,17 +9,21 @@ pub fn largest_overlap<Item: Key + Copy + Owned>(items: [Item], cards: [Card<Ite
     every b in 0..a { overlap(cards[a], cards[b]) <= result }
   }
 
+  claim result == 0 or some_two_share(cards, result)
+
   // Every pair of cards is compared, so the items are numbered first, and not hashed each time.
   number_of = numbering(items)
   numbered = cards.map(card => number_squares(card, items, number_of))
   var largest: Size = 0
   for a, numbers in numbered {
+    invariant largest == 0 or some_two_share(cards, largest)
     invariant every i in 0..a {
       every b in 0..i { overlap(cards[i], cards[b]) <= largest }
     }
 
     is_on_card = marks(numbers, items.size)
     for b in 0..a {
+      invariant largest == 0 or some_two_share(cards, largest)
       invariant every i in 0..a {
         every j in 0..i { overlap(cards[i], cards[j]) <= largest }
       }
@@ -69,6 +73,12 @@ fn marks(numbers: [Size], item_count: Size) -> List<Bool> {
 // How many of the second card's items are also on the first.
 pub spec fn overlap<Item: Exact>(first: [Item?], second: [Item?]) -> Int {
   second.count(square => square is not none and first.has(square))
+}
+
+pub spec fn some_two_share<Item: Exact>(cards: [List<Item?>], count: Int) -> Bool {
+  any a in 0..cards.size {
+    any b in 0..a { overlap(cards[a], cards[b]) == count }
+  }
 }
 
 pub spec fn is_drawn_from<Item: Exact>(card: [Item?], items: [Item]) -> Bool {
