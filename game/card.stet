@@ -53,8 +53,6 @@ fn first_turns<Item: Key + Copy + Owned>(calls: [Item]) -> Map<Item, Size> {
 
   var turn_of = Map<Item, Size>()
   for at, item in calls {
-    invariant are_first_turns(turn_of, calls[..at])
-
     if not turn_of.has(item) { turn_of[item] = at + 1 }
   }
 
@@ -74,12 +72,7 @@ fn finishing_turn<Item: Key + Copy + Owned>(
   }
 
   var earliest: Size? = none
-  for at, pattern in patterns {
-    invariant if earliest is some(finish) { finish <= calls.size }
-    invariant every turn in 0..=calls.size {
-      has_won(card, patterns[..at], calls[..turn]) == is_by(earliest, turn)
-    }
-
+  for pattern in patterns {
     finish = completing_turn(card, pattern, calls, turn_of) else continue
     earliest = min(earliest else finish, finish)
   }

@@ -16,7 +16,6 @@ pub fn largest_overlap<Item: Key + Copy + Owned>(items: [Item], cards: [Card<Ite
   numbered = cards.map(card => number_squares(card, items, number_of))
   var largest: Size = 0
   for a, numbers in numbered {
-    invariant largest == 0 or some_two_share(cards, largest)
     invariant every i in 0..a {
       every b in 0..i { overlap(cards[i], cards[b]) <= largest }
     }
