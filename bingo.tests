@@ -123,3 +123,10 @@ test "cards with the same items always tie for a full card" {
 test "a search that can't hold off the win for long enough says so" {
   expect plan_round(deal_balls(20, Grid(3, 3), 5), 20, 20) fails :not_found
 }
+
+test "a failure's message gives the number that the user needs" {
+  expect "{DealError.too_many_cards(24)}" == "these items make at most 24 different cards"
+  expect "{DealError.overlap_impossible(8)}" == "two of these cards must share 8 or more items"
+  expect "{DealError.overlap_not_reached(9)}" == "the least overlap found within max_trades was 9"
+  expect "{SetupError.too_few_items(24)}" == "a card needs 24 different items"
+}
