@@ -100,6 +100,10 @@ pub fn Deck.check_claim(self, card: Int, called: [Item]) -> Pattern? fails NoSuc
     @patterns.has(pattern) and completes(@cards[card], pattern, called)
   }
 
+  claim if succeeds {
+    result == @patterns.first_where(pattern => completes(@cards[card], pattern, called))
+  }
+
   completed_pattern(@cards.get(card) else fail NoSuchCard { card }, @patterns, called)
 }
 

@@ -21,6 +21,16 @@ test "a claim is judged by the card that's named" {
   expect deck.finishing_turns([3]) == [1, none]
 }
 
+test "of several complete patterns, a claim gets the first in the list, and not the first called" {
+  grid = small_grid()
+  cards: List<Card<Int>> = [[1, 2, 3, none]]
+  expect deck_of(cards).check_claim(0, [3, 2, 1])?.name == "row 1"
+  expect deck_of(cards).check_claim(0, [2, 3])?.name == "row 2"
+
+  backward = Deck.of(numbers, grid, grid.lines().reversed(), cards)
+  expect backward.check_claim(0, [1, 2, 3])?.name == "rising diagonal"
+}
+
 test "a card has to fill the grid with different items from the list" {
   bad_cards: List<Card<Int>> = [
     [1, 2, 1, none],
