@@ -90,7 +90,7 @@ test "the one first winner comes on the very turn that's asked for" {
   expect winners(deck, round.calls[..turn]) == [round.winner]
 }
 
-test "over many rounds, every card wins its share, on any turn of the stretch" {
+test "in a roomy deck, the cards win about equally often, on any turn of the stretch" {
   deck = deal_balls(20, Grid(3, 3), 5)
   var rng = random.new(1), wins = [0; 5], turns = Set<Int>()
   for _ in 0..500 {

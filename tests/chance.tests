@@ -1,4 +1,4 @@
-// Plans many rounds on the same cards, to see that the calls don't give a round away.
+// Plans many rounds on the same cards, to see who wins, and that the calls don't give it away.
 
 import bingo { Deck, Grid, Round }
 import random
@@ -44,4 +44,49 @@ test "any of the spare items may come before the win" {
 test "with nothing in the way, each turn of the stretch is as likely to win" {
   rounds = plan_many(strips(8, [[0, 1, 2]]), 4, 7, 1600)
   expect_equal_shares(rounds.map(round => round.winning_turn), kinds: 4)
+}
+
+fn crowded_deck(item_count: Size, card_count: Int, seed: Int) -> Deck<Int> {
+  var rng = random.new(seed)
+  grid = Grid(3, 3, free: [(1, 1)])
+  bingo.deal(
+    List<Int>.filled_by(item_count, item => item),
+    grid,
+    grid.lines(),
+    card_count,
+    edit rng,
+  )
+}
+
+// Counts, for each card, the patterns whose items would win for it and for no other card.
+fn count_lone_patterns(deck: Deck<Int>) -> List<Int> {
+  var counts = List.filled(deck.cards.size, 0)
+  for at, card in deck.cards {
+    for pattern in deck.patterns {
+      called = pattern.squares.filter_map(square => card[square])
+      if deck.finishing_turns(called).count(turn => turn is not none) == 1 { counts[at] += 1 }
+    }
+  }
+
+  counts
+}
+
+test "a card's share of the wins is its share of the patterns that can win alone" {
+  deck = crowded_deck(15, 30, seed: each(1, 2))
+  lone_patterns = count_lone_patterns(deck)
+  expect lone_patterns.has(0) and lone_patterns.any(count => count >= 3)
+
+  // Each of those patterns should win about 40 times. This allows four standard deviations.
+  rounds = plan_many(deck, 1, 15, 40 * lone_patterns.sum())
+  for card, count in lone_patterns {
+    wins = rounds.count(round => round.winner == card)
+    expect (wins - 40 * count).abs() <= 4 * (40 * count).isqrt()
+  }
+}
+
+test "if only one card can win alone, it wins every round" {
+  deck = crowded_deck(8, 25, seed: 1)
+  lone_patterns = count_lone_patterns(deck)
+  expect lone_patterns.count(count => count > 0) == 1
+  expect plan_many(deck, 1, 8, 100).all(round => lone_patterns[round.winner] > 0)
 }

@@ -65,15 +65,19 @@ fn Game.finishing_turn(self, card: Card<Text>, calls: [Text]) -> Int {
   turn
 }
 
-// Returns every turn on which some calling order has one first winner.
-fn Game.sole_winning_turns(self, cards: [Card<Text>]) -> Set<Int> {
-  var turns = Set<Int>()
+data Win { card: Int, turn: Int }
+
+// Returns every card and turn with which some calling order has one first winner.
+fn Game.sole_wins(self, cards: [Card<Text>]) -> Set<Win> {
+  var wins = Set<Win>()
   for calls in all_orders(@words) {
-    finishes = cards.map(card => @finishing_turn(card, calls)).sorted()
-    if finishes.size == 1 or finishes[0] < finishes[1] { _ = turns.add(finishes[0]) }
+    finishes = cards.map(card => @finishing_turn(card, calls))
+    for card, turn in finishes {
+      if finishes.count(finish => finish <= turn) == 1 { _ = wins.add(Win { card, turn }) }
+    }
   }
 
-  turns
+  wins
 }
 
 fn all_orders(words: [Text]) -> List<List<Text>> {
@@ -133,7 +137,7 @@ test "in a small game, a plan is found exactly when there is one" (seed: Int) {
   deck = game.some_deck(5, edit rng)
   earliest = rng.between(1, game.words.size)
   latest = rng.between(earliest, game.words.size)
-  possible = game.sole_winning_turns(deck.cards)
+  possible = game.sole_wins(deck.cards).map(win => win.turn)
   round = bingo.plan(deck, earliest, latest, edit rng) catch problem {
     expect not possible.any(turn => earliest <= turn <= latest)
     expect problem == if possible.any(turn => turn <= latest) { :not_found } else { :impossible }
@@ -145,4 +149,22 @@ test "in a small game, a plan is found exactly when there is one" (seed: Int) {
   expect round.finishing_turns == finishes
   expect earliest <= round.winning_turn <= latest and finishes[round.winner] == round.winning_turn
   expect finishes.count(turn => turn <= round.winning_turn) == 1
+}
+
+test "in a small game, each card that can win alone in the stretch does in some round" (seed: Int) {
+  var rng = random.new(seed)
+  game = random_game(5, edit rng)
+  deck = game.some_deck(5, edit rng)
+  earliest = rng.between(1, game.words.size)
+  latest = rng.between(earliest, game.words.size)
+  wins = game.sole_wins(deck.cards).filter(win => earliest <= win.turn <= latest)
+  can_win = Set.of(wins.map(win => win.card))
+
+  var have_won = Set<Int>()
+  for _ in 0..5000 {
+    if have_won == can_win { break }
+    _ = have_won.add(bingo.plan(deck, earliest, latest, edit rng).winner)
+  }
+
+  expect have_won == can_win
 }
