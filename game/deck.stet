@@ -78,6 +78,12 @@ pub fn Deck.of(
       and result.cards == old cards
   }
 
+  // Good input is never refused, and a refusal names a real fault.
+  claim succeeds
+    == (is_good_setup(items, grid, patterns) and are_good_cards(old cards, items, grid))
+  claim if fails SetupError(problem) { is_setup_fault(problem, items, grid, patterns) }
+  claim if fails CardError(problem) { is_card_fault(problem, old cards, items, grid) }
+
   check_setup(items, grid, patterns)
   known = Set.of(items)
   for position, card in cards {
@@ -130,6 +136,9 @@ pub fn check_setup<Item: Key + Copy + Owned>(items: [Item], grid: Grid, patterns
     items.all_distinct(item => item) and stay_within(patterns, grid.is_free.size)
   }
 
+  claim succeeds == is_good_setup(items, grid, patterns)
+  claim if fails problem { is_setup_fault(problem, items, grid, patterns) }
+
   if find_repeat(items) is some(position) { fail :repeated_item(position) }
   if items.size < grid.items_per_card() { fail :too_few_items(grid.items_per_card()) }
   if patterns.is_empty() { fail :no_patterns }
@@ -164,6 +173,7 @@ fn is_good_card<Item: Key + Copy + Owned>(card: [Item?], grid: Grid, known: Set<
 // Returns the position of the first value that equals an earlier one.
 pub fn find_repeat<T: Key + Copy + Owned>(values: [T]) -> Size? {
   claim (result is none) == values.all_distinct(value => value)
+  claim if result is some(position) { repeats_at(values, position) }
 
   var seen = Set<T>()
   for position, value in values {
@@ -171,6 +181,60 @@ pub fn find_repeat<T: Key + Copy + Owned>(values: [T]) -> Size? {
   }
 
   none
+}
+
+pub spec fn is_good_setup<Item: Exact>(items: [Item], grid: Grid, patterns: [Pattern]) -> Bool {
+  items.all_distinct(item => item)
+    and items.size >= grid.is_free.count_of(false)
+    and patterns.size > 0
+    and every pattern in patterns { grid.fits(pattern) and needs_call(pattern, grid) }
+}
+
+pub spec fn is_setup_fault<Item: Exact>(
+  problem: SetupError,
+  items: [Item],
+  grid: Grid,
+  patterns: [Pattern],
+) -> Bool {
+  match problem {
+    :repeated_item(position) => repeats_at(items, position)
+    :too_few_items(needed) => items.size < needed and needed == grid.is_free.count_of(false)
+    :no_patterns => patterns.size == 0
+    :pattern_of_other_grid(name) => any pattern in patterns {
+      pattern.name == name and not grid.fits(pattern)
+    }
+    :pattern_needs_no_call(name) => any pattern in patterns {
+      pattern.name == name and not needs_call(pattern, grid)
+    }
+  }
+}
+
+spec fn needs_call(pattern: Pattern, grid: Grid) -> Bool {
+  any square in pattern.squares { square < grid.is_free.size and not grid.is_free[square] }
+}
+
+pub spec fn are_good_cards<Item: Exact>(cards: [List<Item?>], items: [Item], grid: Grid) -> Bool {
+  cards.all_distinct(card => card) and every card in cards { is_card_of(card, items, grid) }
+}
+
+spec fn is_card_fault<Item: Exact>(
+  problem: CardError,
+  cards: [List<Item?>],
+  items: [Item],
+  grid: Grid,
+) -> Bool {
+  match problem {
+    :bad_card(position) => position < cards.size and not is_card_of(cards[position], items, grid)
+    :repeated_card(position) => repeats_at(cards, position)
+  }
+}
+
+pub spec fn is_card_of<Item: Exact>(card: [Item?], items: [Item], grid: Grid) -> Bool {
+  fills(card, grid) and has_no_repeat(card) and is_drawn_from(card, items)
+}
+
+spec fn repeats_at<T: Exact>(values: [T], position: Int) -> Bool {
+  0 <= position < values.size and values[..position].has(values[position])
 }
 
 // Whether a card has an item on just the squares that aren't free.

@@ -42,7 +42,11 @@ pub fn Grid.new(rows: Int, columns: Int, free: [Place] = []) -> Grid fails GridE
   grid
 }
 
-pub fn Grid.items_per_card(self) -> Size { @is_free.count(is_free => not is_free) }
+pub fn Grid.items_per_card(self) -> Size {
+  claim result == @is_free.count_of(false)
+
+  @is_free.count(is_free => not is_free)
+}
 
 // Returns the number of the square at a place, which is also its position in a card.
 pub fn Grid.square_at(self, place: Place) -> Size fails GridError {
