@@ -34,7 +34,19 @@ pub GridError is Shown {
 
 // Returns a grid such as the classic `Grid(5, 5, free: [(2, 2)])`.
 pub fn Grid.new(rows: Int, columns: Int, free: [Place] = []) -> Grid fails GridError {
-  if rows < 1 or columns < 1 { fail :bad_size }
+  claim if succeeds { result.rows == rows and result.columns == columns }
+  claim if succeeds {
+    every square, is_free in result.is_free { is_free == lists_square(free, square, columns) }
+  }
+
+  // A refusal names a real fault.
+  claim if fails :bad_size { rows < 1 or columns < 1 or rows * columns > 1 << 56 }
+  claim if fails :outside_grid(place) { free.has(place) and not is_inside(place, rows, columns) }
+  claim if fails :all_free {
+    every square in 0..rows * columns { lists_square(free, square, columns) }
+  }
+
+  if rows < 1 or columns < 1 or Size.of(max(rows, columns)) is none { fail :bad_size }
   square_count = Size.of(rows.checked_mul(columns) else fail :bad_size) else fail :bad_size
   var grid = Grid { rows, columns, is_free: List.filled(square_count, false) }
   for place in free { grid.is_free[grid.square_at(place)] = true }
@@ -62,6 +74,14 @@ pub fn Grid.square_at(self, place: Place) -> Size fails GridError {
 
 // Returns a pattern of your own.
 pub fn Grid.pattern(self, name: Str, places: [Place]) -> Pattern fails GridError {
+  claim succeeds == every place in places { is_inside(place, @rows, @columns) }
+  claim if succeeds { @fits(result) }
+  claim if succeeds {
+    every square: Size {
+      result.squares.has(square) == lists_square(places, square, @columns)
+    }
+  }
+
   var squares = List<Size>()
   for place in places { squares.push(@square_at(place)) }
   @pattern_of(name, squares)
@@ -70,6 +90,8 @@ pub fn Grid.pattern(self, name: Str, places: [Place]) -> Pattern fails GridError
 // Returns each row, each column and, if the grid is square, both diagonals. A grid that's a single
 // row or column has just that line, or else any one call would win.
 pub fn Grid.lines(self) -> List<Pattern> {
+  claim result.size > 0 and every line in result { @fits(line) }
+
   var lines = List<Pattern>()
   if @columns > 1 or @rows == 1 {
     for row in 0..@rows {
@@ -92,10 +114,16 @@ pub fn Grid.lines(self) -> List<Pattern> {
 }
 
 pub fn Grid.corners(self) -> Pattern {
+  claim @fits(result)
+
   @pattern_of("corners", [0, @columns - 1, @is_free.size - @columns, @is_free.size - 1])
 }
 
-pub fn Grid.full_card(self) -> Pattern { @line("full card", 0, 1, @is_free.size) }
+pub fn Grid.full_card(self) -> Pattern {
+  claim @fits(result)
+
+  @line("full card", 0, 1, @is_free.size)
+}
 
 // Says whether a pattern was made for a grid of this size.
 pub fn Grid.fits(self, pattern: Pattern) -> Bool {
@@ -105,6 +133,9 @@ pub fn Grid.fits(self, pattern: Pattern) -> Bool {
 }
 
 fn Grid.line(self, name: Str, first: Size, step: Size, length: Size) -> Pattern {
+  require length >= 1 and first + (length - 1) * step < @is_free.size
+  claim @fits(result)
+
   @pattern_of(name, List<Size>.filled_by(length, i => first + i * step))
 }
 
@@ -112,4 +143,12 @@ fn Grid.pattern_of(self, name: Str, take squares: List<Size>) -> Pattern {
   squares.sort()
   squares.dedup()
   Pattern { name, squares, rows: @rows, columns: @columns }
+}
+
+spec fn is_inside(place: Place, rows: Int, columns: Int) -> Bool {
+  0 <= place.0 < rows and 0 <= place.1 < columns
+}
+
+spec fn lists_square(places: [Place], square: Int, columns: Int) -> Bool {
+  any place in places { place.0 * columns + place.1 == square }
 }
