@@ -13,6 +13,7 @@ import ./game/overlap { numbering, overlap }
 import ./game/round as game_round {
   calls_each_item_once, has_one_first_winner, has_true_finishing_turns,
 }
+import ./game/sharing { floor_is_forced, must_share }
 import ./search/calling { Line, Stretch, find_calls }
 import ./search/trading { lower_overlap, overlap_floor }
 import ./search/hands { Hand, count_possible_hands, even_hands }
@@ -75,12 +76,37 @@ pub fn deal<Item: Key + Copy + Owned>(
     }
   }
 
+  // Every failure tells the truth. So with good input and no overlap limit, there's always a deal.
+  claim if fails SetupError(problem) { game_deck.is_setup_fault(problem, items, grid, patterns) }
+  claim if fails DealError.no_cards { card_count < 1 }
+  claim if fails DealError.overlap_impossible(floor) {
+    max_overlap is some(limit)
+      and limit < floor
+      and if card_count == 1 { floor == 0 } else { must_share(items, grid, card_count, floor) }
+  }
+
+  claim if fails DealError.overlap_not_reached(best) {
+    max_overlap is some(limit) and limit < best and any found: Deck<Item> {
+      found.items == items
+        and found.grid == grid
+        and found.cards.size == card_count
+        and has_even_use(found.cards, items)
+        and found.overlap == best
+    }
+  }
+
   game_deck.check_setup(items, grid, patterns)
   hand_size = grid.items_per_card()
   check_card_count(items.size, hand_size, card_count)
   floor = overlap_floor(items.size, hand_size, card_count)
   goal = max_overlap else floor
-  if goal < floor { fail DealError.overlap_impossible(floor) }
+  if goal < floor {
+    prove if card_count > 1 { must_share(items, grid, card_count, floor) } by {
+      floor_is_forced(items, grid, card_count, floor, hand_size * card_count / items.size)
+    }
+
+    fail DealError.overlap_impossible(floor)
+  }
 
   var hands = even_hands(items.size, hand_size, card_count, edit rng)
   hands = lower_overlap(hands, items.size, goal, max_trades, edit rng)

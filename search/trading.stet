@@ -2,23 +2,31 @@
 // it was.
 
 import random { Rng }
+import ../game/sharing { least_sharing }
 import ./hands { Hand, numbers }
 
 // A trade that makes things worse is made this often, so that the search can leave a dead end.
 const setback_chance = 0.001
 
-// Returns an overlap that some two hands of any even deal must reach. An item that's in n hands is
-// shared by n(n - 1)/2 pairs of them, and some pair has at least the average of all that sharing.
+// Returns an overlap that some two hands of any deal must reach. An item that's in n hands is
+// shared by n(n - 1) ordered pairs of them. That adds up to the least if the items are used evenly,
+// and some pair has at least the average.
 pub fn overlap_floor(item_count: Size, hand_size: Size, hand_count: Size) -> Int {
+  require 1 <= hand_size <= item_count and hand_size * hand_count <= 1 << 56
+  claim if hand_count < 2 {
+    result == 0
+  } else {
+    (result - 1) * hand_count * (hand_count - 1)
+      < least_sharing(item_count, hand_size * hand_count, hand_size * hand_count / item_count)
+  }
+
   if hand_count < 2 { return 0 }
-  total_uses = i128(hand_size) * hand_count
+  total_uses: Size = hand_size * hand_count
   uses = total_uses / item_count
-  sharing = item_count * count_pairs(uses) + total_uses % item_count * uses
-  pairs = count_pairs(hand_count)
+  sharing = i128(uses) * (total_uses + total_uses % item_count - item_count)
+  pairs = i128(hand_count) * (hand_count - 1)
   Int((sharing + pairs - 1) / pairs)
 }
-
-fn count_pairs(count: i128) -> i128 { count * (count - 1) / 2 }
 
 // Lowers the largest overlap by one at a time, until it's at the goal or `max_trades` tries haven't
 // lowered it. Returns the best hands that it reached. Hands that were all different still are.
