@@ -9,6 +9,7 @@ import ./game/balance { has_even_use, is_balanced }
 import ./game/card as game_card
 import ./game/deck as game_deck
 import ./game/grid as game_grid
+import ./game/layouts { layouts_run_out, make_at_most }
 import ./game/overlap { numbering, overlap }
 import ./game/round as game_round {
   calls_each_item_once, has_one_first_winner, has_true_finishing_turns,
@@ -41,7 +42,7 @@ pub DealError is Shown {
     match self {
       :no_cards => "a deal needs at least one card"
       :too_many_cards(most) =>
-        "these items make at most {most.with_noun("card", "different cards")}"
+        "at most {most.with_noun("card", "different cards")} can be dealt from these items"
       :overlap_impossible(floor) => "two of these cards must share {floor} or more items"
       :overlap_not_reached(best) => "the least overlap found within max_trades was {best}"
     }
@@ -79,6 +80,11 @@ pub fn deal<Item: Key + Copy + Owned>(
   // Every failure tells the truth. So with good input and no overlap limit, there's always a deal.
   claim if fails SetupError(problem) { game_deck.is_setup_fault(problem, items, grid, patterns) }
   claim if fails DealError.no_cards { card_count < 1 }
+  claim if fails DealError.too_many_cards(most) {
+    most < card_count
+      and (make_at_most(items, grid, most) or (most + 1) * grid.is_free.count_of(false) > 1 << 56)
+  }
+
   claim if fails DealError.overlap_impossible(floor) {
     max_overlap is some(limit)
       and limit < floor
@@ -97,6 +103,7 @@ pub fn deal<Item: Key + Copy + Owned>(
 
   game_deck.check_setup(items, grid, patterns)
   hand_size = grid.items_per_card()
+  proof layouts_run_out(items, grid)
   check_card_count(items.size, hand_size, card_count)
   floor = overlap_floor(items.size, hand_size, card_count)
   goal = max_overlap else floor

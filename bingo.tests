@@ -125,7 +125,8 @@ test "a search that can't hold off the win for long enough says so" {
 }
 
 test "a failure's message gives the number that the user needs" {
-  expect "{DealError.too_many_cards(24)}" == "these items make at most 24 different cards"
+  expect "{DealError.too_many_cards(24)}"
+    == "at most 24 different cards can be dealt from these items"
   expect "{DealError.overlap_impossible(8)}" == "two of these cards must share 8 or more items"
   expect "{DealError.overlap_not_reached(9)}" == "the least overlap found within max_trades was 9"
   expect "{SetupError.too_few_items(24)}" == "a card needs 24 different items"

@@ -1,6 +1,7 @@
 // Deals hands that are all different, and that use the items evenly.
 
 import random { Rng }
+import ../game/layouts { count_layouts, one_more_square }
 
 // The items on a card's squares, apart from the free ones. An item is its position in the deck's
 // list.
@@ -8,8 +9,16 @@ pub type Hand = List<Size>
 
 // Returns how many different hands there are, or none if that's more than an Int holds.
 pub fn count_possible_hands(item_count: Size, hand_size: Size) -> Int? {
+  claim if result is some(count) { count == count_layouts(item_count, hand_size) }
+
   var count = 1
-  for taken in 0..hand_size { count = try count.checked_mul(item_count - taken) }
+  for taken in 0..hand_size {
+    invariant count == count_layouts(item_count, taken)
+
+    proof one_more_square(item_count, taken)
+    count = try count.checked_mul(item_count - taken)
+  }
+
   count
 }
 
