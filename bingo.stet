@@ -10,12 +10,13 @@ import ./game/card as game_card
 import ./game/deck as game_deck
 import ./game/grid as game_grid
 import ./game/layouts { layouts_run_out, make_at_most }
-import ./game/overlap { numbering, overlap }
+import ./game/overlap { overlap }
 import ./game/round as game_round {
   calls_each_item_once, has_one_first_winner, has_true_finishing_turns,
 }
 import ./game/sharing { floor_is_forced, must_share }
-import ./search/calling { Line, Stretch, find_calls }
+import ./search/calling { Stretch, find_calls }
+import ./search/lines { lines_of, winner_has_usable_line }
 import ./search/trading { lower_overlap, overlap_floor }
 import ./search/hands { Hand, count_possible_hands, even_hands }
 
@@ -181,12 +182,32 @@ pub fn plan<Item: Key + Copy + Owned>(
   claim if succeeds { calls_each_item_once(result, deck) }
   claim if succeeds { has_true_finishing_turns(result, deck) }
 
+  // Every failure tells the truth.
+  claim fails :bad_stretch == not (1 <= earliest <= latest and earliest <= deck.items.size)
+  claim if fails :impossible {
+    every round: Round<Item> {
+      if has_one_first_winner(round, deck) { round.winning_turn > latest }
+    }
+  }
+
+  // It only gives up if it has to hold off the win, so it can't refuse every deck.
+  claim if fails :not_found { earliest > 1 or max_attempts == 0 }
+
   last_turn = min(latest, deck.items.size)
   if not (1 <= earliest <= last_turn) { fail :bad_stretch }
   stretch = Stretch { earliest, latest: last_turn }
-  calls = match find_calls(lines_of(deck), deck.items.size, stretch, max_attempts, edit rng) {
+  lines = lines_of(deck)
+  calls = match find_calls(lines, deck.items.size, stretch, max_attempts, edit rng) {
     :found(numbers) => numbers.map(number => deck.items[number])
-    :impossible => fail :impossible
+    :impossible => {
+      prove every round: Round<Item> {
+        if has_one_first_winner(round, deck) { round.winning_turn > latest }
+      } by {
+        winner_has_usable_line(round, deck, lines)
+      }
+
+      fail :impossible
+    }
     :gave_up => fail :not_found
   }
 
@@ -196,17 +217,4 @@ pub fn plan<Item: Key + Copy + Owned>(
   }
 
   round
-}
-
-fn lines_of<Item: Key + Copy + Owned>(deck: Deck<Item>) -> List<Line> {
-  number_of = numbering(deck.items)
-  var lines = List<Line>()
-  for position, card in deck.cards {
-    for pattern in deck.patterns {
-      items = pattern.squares.filter_map(square => card[square]).map(item => number_of[item])
-      lines.push(Line { card: position, items })
-    }
-  }
-
-  lines
 }

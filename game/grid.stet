@@ -19,6 +19,7 @@ pub type Pattern {
   rows: Size,
   columns: Size,
 }
+  claim @squares.all_distinct(square => square)
 
 pub type GridError = bad_size | outside_grid(Place) | all_free
 

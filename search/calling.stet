@@ -2,10 +2,8 @@
 
 import random { Rng }
 import ./hands { numbers }
+import ./lines { Line, is_usable }
 import ./safe_calls { choose_safe_calls }
-
-// One way for a card to win: the items that one pattern needs on it.
-pub data Line { card: Size, items: List<Size> }
 
 // Turns count from 1, and both ends are included.
 pub data Stretch { earliest: Size, latest: Size }
@@ -22,13 +20,36 @@ pub fn find_calls(
   edit rng: Rng,
 ) -> Outcome {
   require 1 <= stretch.earliest <= stretch.latest <= item_count
+  claim (result is :impossible) == every line in lines {
+    line.items.size > stretch.latest or not is_usable(line, lines)
+  }
+
+  claim if result is :gave_up { stretch.earliest > 1 or max_attempts == 0 }
 
   var short_lines = numbers(lines.size).filter(at => lines[at].items.size <= stretch.latest)
+  prove every i, line in lines {
+    if line.items.size <= stretch.latest { short_lines.has(i) }
+  }
+
   rng.shuffle(edit short_lines)
+  prove every i, line in lines {
+    if line.items.size <= stretch.latest { short_lines.has(i) }
+  }
+
   var waiting = Deque<Size>(), attempts_left = max_attempts
-  for at in short_lines { waiting.push_back(at) }
+  for done, at in short_lines {
+    invariant waiting.items() == short_lines[..done]
+
+    waiting.push_back(at)
+  }
 
   while waiting.pop_front() is some(at) {
+    invariant every i in waiting { i < lines.size and lines[i].items.size <= stretch.latest }
+    invariant every i, line in lines {
+      if line.items.size <= stretch.latest and is_usable(line, lines) { waiting.items().has(i) }
+    }
+
+    invariant stretch.earliest > 1 or attempts_left == max_attempts
     decreases attempts_left + waiting.size
 
     if not can_win_first(lines[at], lines, item_count) { continue }
@@ -44,9 +65,9 @@ pub fn find_calls(
   :impossible
 }
 
-// A line is no use if its own items complete another card's line. Nor is it if they complete a
-// shorter line on its own card, which gets its own attempts.
 fn can_win_first(line: Line, lines: [Line], item_count: Size) -> Bool {
+  claim result == is_usable(line, lines)
+
   is_needed = marks(line.items, item_count)
   not lines.any(other => {
     (other.card != line.card or other.items.size < line.items.size)
@@ -61,6 +82,8 @@ fn attempt(
   stretch: Stretch,
   edit rng: Rng,
 ) -> List<Size>? {
+  claim if stretch.earliest <= 1 { result is not none }
+
   is_needed = marks(line.items, item_count)
   winning_call = rng.choice(line.items) else panic("every pattern needs a call")
 
@@ -88,6 +111,9 @@ fn order_calls(opening: [Size], winning_call: Size, item_count: Size, edit rng: 
 }
 
 fn marks(items: [Size], item_count: Size) -> List<Bool> {
+  claim result.size == item_count
+  claim every item in 0..item_count { result[item] == items.has(item) }
+
   var is_marked = List.filled(item_count, false)
   for item in items { is_marked[item] = true }
   is_marked

@@ -90,7 +90,11 @@ fn rotated(hand: Hand, steps: Size, ring: [Size]) -> Hand {
   hand.map(item => ring[(item + steps) % ring.size])
 }
 
-pub fn numbers(count: Size) -> List<Size> { List<Size>.filled_by(count, number => number) }
+pub fn numbers(count: Size) -> List<Size> {
+  claim result.size == count and every at, number in result { number == at }
+
+  List<Size>.filled_by(count, number => number)
+}
 
 pub fn shuffled_numbers(count: Size, edit rng: Rng) -> List<Size> {
   var shuffled = numbers(count)

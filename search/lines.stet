@@ -1,0 +1,118 @@
+// Turns a deck into the lines that the search for calls works on.
+
+import ../game/card { has_won }
+import ../game/deck { Deck, has_no_repeat }
+import ../game/grid { Pattern }
+import ../game/overlap { is_drawn_from, numbering }
+import ../game/round { Round, has_one_first_winner }
+
+// One way for a card to win: the items that one pattern needs on it. An item is its position in the
+// deck's list.
+pub data Line { card: Size, items: List<Size> }
+
+pub fn lines_of<Item: Key + Copy + Owned>(deck: Deck<Item>) -> List<Line> {
+  claim are_lines_of(result, deck)
+
+  number_of = numbering(deck.items)
+  var lines = List<Line>()
+  for position, card in deck.cards {
+    for pattern in deck.patterns {
+      lines.push(Line { card: position, items: needed_items(card, pattern, deck.items, number_of) })
+    }
+  }
+
+  lines
+}
+
+fn needed_items<Item: Key + Copy + Owned>(
+  card: [Item?],
+  pattern: Pattern,
+  items: [Item],
+  number_of: Map<Item, Size>,
+) -> List<Size> {
+  proved require every square in pattern.squares { square < card.size }
+  proved require has_no_repeat(card) and is_drawn_from(card, items)
+  proved require every item in items { number_of.has(item) }
+  proved require every item, number in number_of { number < items.size and items[number] == item }
+  claim are_needed(result, card, pattern, items)
+
+  pattern.squares.filter_map(square => card[square]).map(item => number_of[item])
+}
+
+// A line is no use if its own items complete another card's line. Nor is it if they complete a
+// shorter line on its own card, which gets its own attempts.
+pub spec fn is_usable(line: Line, lines: [Line]) -> Bool {
+  every other in lines {
+    if every item in other.items { line.items.has(item) } {
+      other.card == line.card and other.items.size >= line.items.size
+    }
+  }
+}
+
+// There's a line for each pattern on each card, and no other.
+pub spec fn are_lines_of<Item: Key + Copy + Owned>(lines: [Line], deck: Deck<Item>) -> Bool {
+  (every line in lines {
+    line.card < deck.cards.size and any pattern in deck.patterns {
+      are_needed(line.items, deck.cards[line.card], pattern, deck.items)
+    }
+  })
+    and every position, card in deck.cards {
+      every pattern in deck.patterns {
+        any line in lines {
+          line.card == position and are_needed(line.items, card, pattern, deck.items)
+        }
+      }
+    }
+}
+
+// The numbers are those of the items on the pattern's squares, once each.
+spec fn are_needed<Item: Exact>(
+  numbers: [Size],
+  card: [Item?],
+  pattern: Pattern,
+  items: [Item],
+) -> Bool {
+  numbers.all_distinct(number => number)
+    and (every number in numbers {
+      number < items.size
+        and any square in pattern.squares { card.get(square) == some(some(items[number])) }
+    })
+    and every square in pattern.squares {
+      square < card.size
+        and if card[square] is some(item) {
+          any number in numbers { items[number] == item }
+        }
+    }
+}
+
+// If a round has one first winner, the shortest line that it completes is a usable one.
+pub proof fn winner_has_usable_line<Item: Key + Copy + Owned>(
+  round: Round<Item>,
+  deck: Deck<Item>,
+  lines: [Line],
+) {
+  require are_lines_of(lines, deck), has_one_first_winner(round, deck)
+  claim any line in lines {
+    line.items.size <= min(round.winning_turn, deck.items.size) and is_usable(line, lines)
+  }
+
+  called = round.calls[..round.winning_turn]
+  prove has_won(deck.cards[round.winner], deck.patterns, called)
+  prove any line in lines { is_complete(line, deck.items, called) }
+  prove every line in lines {
+    if is_complete(line, deck.items, called) { line.card == round.winner }
+  } by {
+    prove has_won(deck.cards[line.card], deck.patterns, called)
+  }
+
+  if lines.filter(line => is_complete(line, deck.items, called)).min_by(line => line.items.size)
+      is some(shortest) {
+    pigeonhole(shortest.items, number => deck.items[number], called)
+    pigeonhole_in_range(shortest.items, number => number, 0, deck.items.size)
+    prove is_usable(shortest, lines)
+  }
+}
+
+spec fn is_complete<Item: Exact>(line: Line, items: [Item], called: [Item]) -> Bool {
+  every number in line.items { number < items.size and called.has(items[number]) }
+}
