@@ -4,6 +4,8 @@
 
 pub module
 
+must terminate
+
 import random { Rng }
 import ./game/balance { has_even_use, is_balanced }
 import ./game/card as game_card

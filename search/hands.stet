@@ -7,6 +7,9 @@ import ../game/layouts { count_layouts, one_more_square }
 // list.
 pub type Hand = List<Size>
 
+// Drawing all n of n bases takes about ln(n) draws for each, so this is nearly always enough.
+const draws_per_base = 32
+
 // Returns how many different hands there are, or none if that's more than an Int holds.
 pub fn count_possible_hands(item_count: Size, hand_size: Size) -> Int? {
   claim if result is some(count) { count == count_layouts(item_count, hand_size) }
@@ -64,14 +67,12 @@ fn draw_from_bag(item_count: Size, hand_size: Size, hand_count: Size, edit rng: 
 fn rotate_hands(item_count: Size, hand_size: Size, hand_count: Size, edit rng: Rng) -> List<Hand> {
   ring = shuffled_numbers(item_count, edit rng)
   run = numbers(hand_size)
-  later_items = numbers(item_count).split_off(1)
-  var bases = Set.of([run])
-  while bases.size * item_count < hand_count {
-    _ = bases.add([Size(0)] + rng.sample(later_items, hand_size - 1))
-  }
+  base_count = hand_count.ceil_div(item_count)
+  bases = choose_bases(item_count, hand_size, base_count, draws_per_base * base_count, edit rng)
 
   var hands = List<Hand>()
-  for base in bases.keys()[1..] {
+  for base in bases {
+    if base == run { continue }
     for steps in 0..item_count { hands.push(rotated(base, steps, ring)) }
   }
 
@@ -84,6 +85,49 @@ fn rotate_hands(item_count: Size, hand_size: Size, hand_count: Size, edit rng: R
 
   rng.shuffle(edit hands)
   hands
+}
+
+// Returns `count` different hands that begin with item 0, and the first is 0, 1, 2 and so on.
+// Chance could go on repeating itself, so whatever `max_draws` draws haven't found is taken in
+// order.
+fn choose_bases(
+  item_count: Size,
+  hand_size: Size,
+  count: Size,
+  max_draws: Int,
+  edit rng: Rng,
+) -> List<Hand> {
+  require 1 <= hand_size <= item_count
+
+  later_items = numbers(item_count).split_off(1)
+  var bases = Set.of([numbers(hand_size)])
+  for _ in 0..max_draws {
+    if bases.size >= count { break }
+    _ = bases.add([Size(0)] + rng.sample(later_items, hand_size - 1))
+  }
+
+  for position in 0..count {
+    if bases.size >= count { break }
+    _ = bases.add([Size(0)] + nth_arrangement(copy later_items, hand_size - 1, position))
+  }
+
+  bases.keys()
+}
+
+// Each digit of the position picks one of the items that are left.
+fn nth_arrangement(take items: List<Size>, size: Size, position: Size) -> List<Size> {
+  require size <= items.size
+
+  var picked = List<Size>(), digits = position
+  for done in 0..size {
+    invariant items.size >= size - done
+
+    digit = digits % items.size
+    digits /= items.size
+    picked.push(items.remove(digit))
+  }
+
+  picked
 }
 
 fn rotated(hand: Hand, steps: Size, ring: [Size]) -> Hand {

@@ -26,5 +26,17 @@ test "the bag is even, however often it's refilled" (seed: Int) {
   expect_even_and_distinct(draw_from_bag(item_count, 24, 30, edit rng), item_count, 24, 30)
 }
 
+test "if chance runs out of draws, the rest of the bases are taken in order" {
+  var rng = random.new(1)
+  hand_size = each(1..=5)
+  count = each(1..=(count_possible_hands(4, hand_size - 1) else 0))
+  bases = choose_bases(5, hand_size, count, max_draws: each(0, 3), edit rng)
+  expect bases.size == count and Set.of(bases).size == count and bases[0] == numbers(hand_size)
+  for base in bases {
+    expect base[0] == 0 and base.size == hand_size and Set.of(base).size == hand_size
+    expect base.all(item => item < 5)
+  }
+}
+
 expect count_possible_hands(5, 3) == 60
 expect count_possible_hands(75, 24) is none
