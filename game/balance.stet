@@ -1,7 +1,9 @@
 // Whether cards use their items evenly.
 
+must not panic
+
 import ./card { Card }
-import ./deck { Deck }
+import ./deck { Deck, has_no_repeat }
 
 pub fn is_balanced<Item: Key + Copy + Owned>(deck: Deck<Item>) -> Bool {
   claim result == has_even_use(deck.cards, deck.items)
@@ -9,15 +11,17 @@ pub fn is_balanced<Item: Key + Copy + Owned>(deck: Deck<Item>) -> Bool {
   uses = count_uses(deck.cards)
   counts = deck.items.map(item => uses.get(item) else 0)
   fewest = counts.min() else return true
-  counts.all(count => count <= fewest + 1)
+  counts.all(count => count - 1 <= fewest)
 }
 
 fn count_uses<Item: Key + Copy + Owned>(cards: [Card<Item>]) -> Map<Item, Int> {
+  proved require every card in cards { has_no_repeat(card) }
   claim every item: Item { (result.get(item) else 0) == use_count(cards, item) }
 
   var uses = Map<Item, Int>()
   for done, card in cards {
     invariant every item: Item { (uses.get(item) else 0) == use_count(cards[..done], item) }
+    invariant every item: Item { 0 <= use_count(cards[..done], item) <= done }
 
     for at, square in card {
       invariant every item: Item {

@@ -11,7 +11,7 @@ pub fn completed_pattern<Item: Key + Copy + Owned>(
   patterns: [Pattern],
   called: [Item],
 ) -> Pattern? {
-  require stay_within(patterns, card.size)
+  proved require stay_within(patterns, card.size)
   claim (result is not none) == has_won(card, patterns, called)
   claim if result is some(pattern) { patterns.has(pattern) and completes(card, pattern, called) }
   claim result == patterns.first_where(pattern => completes(card, pattern, called))
@@ -33,7 +33,7 @@ pub fn finishing_turns<Item: Key + Copy + Owned>(
   patterns: [Pattern],
   calls: [Item],
 ) -> List<Size?> {
-  require cards.all(card => stay_within(patterns, card.size))
+  proved require cards.all(card => stay_within(patterns, card.size))
   claim result.size == cards.size
   claim every i, card in cards {
     every turn in 0..=calls.size {
@@ -66,7 +66,7 @@ fn finishing_turn<Item: Key + Copy + Owned>(
   calls: [Item],
   turn_of: Map<Item, Size>,
 ) -> Size? {
-  proved require are_first_turns(turn_of, calls)
+  proved require stay_within(patterns, card.size) and are_first_turns(turn_of, calls)
   claim if result is some(finish) { finish <= calls.size }
   claim every turn in 0..=calls.size {
     has_won(card, patterns, calls[..turn]) == is_by(result, turn)
@@ -87,6 +87,7 @@ fn completing_turn<Item: Key + Copy + Owned>(
   calls: [Item],
   turn_of: Map<Item, Size>,
 ) -> Size? {
+  proved require every square in pattern.squares { square < card.size }
   proved require are_first_turns(turn_of, calls)
   claim if result is some(finish) { finish <= calls.size }
   claim every turn in 0..=calls.size {

@@ -12,7 +12,7 @@ pub type Deck<Item: Key + Copy + Owned> {
   pub readonly cards: List<Card<Item>>,
   pub readonly overlap: Size,
 }
-  claim @items.all_distinct(item => item)
+  claim is_good_setup(@items, @grid, @patterns)
   claim stay_within(@patterns, @grid.is_free.size)
   claim every card in @cards { fills(card, @grid) and is_drawn_from(card, @items) }
 

@@ -29,7 +29,7 @@ pub fn largest_overlap<Item: Key + Copy + Owned>(items: [Item], cards: [Card<Ite
 
       invariant every j in 0..b { overlap(cards[a], cards[j]) <= largest }
 
-      shared = numbered[b].count(number => is_on_card[number])
+      shared = count_marked(numbered[b], is_on_card)
       prove shared == overlap(cards[a], cards[b])
       largest = max(largest, shared)
     }
@@ -40,8 +40,7 @@ pub fn largest_overlap<Item: Key + Copy + Owned>(items: [Item], cards: [Card<Ite
 
 // Returns each item's position in the list.
 pub fn numbering<Item: Key + Copy + Owned>(items: [Item]) -> Map<Item, Size> {
-  claim every item in items { result.has(item) }
-  claim every item, number in result { number < items.size and items[number] == item }
+  claim is_numbering(result, items)
 
   var number_of = Map<Item, Size>()
   for number, item in items { number_of[item] = number }
@@ -54,11 +53,24 @@ fn number_squares<Item: Key + Copy + Owned>(
   items: [Item],
   number_of: Map<Item, Size>,
 ) -> List<Size> {
-  card.map(square => if square is some(item) { number_of[item] } else { items.size })
+  proved require is_drawn_from(card, items) and is_numbering(number_of, items)
+  claim result.size == card.size
+  claim every at, number in result {
+    if card[at] is some(item) { number_of.get(item) == number } else { number == items.size }
+  }
+
+  var numbers = List<Size>()
+  numbers.reserve(card.size)
+  for square in card {
+    numbers.push(if square is some(item) { number_of[item] } else { items.size })
+  }
+
+  numbers
 }
 
 // Returns, for each number, whether it's one of these. A free square's number never is.
 fn marks(numbers: [Size], item_count: Size) -> List<Bool> {
+  proved require every number in numbers { number <= item_count }
   claim result.size == item_count + 1
   claim every number in 0..=item_count {
     result[number] == (number < item_count and numbers.has(number))
@@ -67,6 +79,13 @@ fn marks(numbers: [Size], item_count: Size) -> List<Bool> {
   var is_marked = List.filled(item_count + 1, false)
   for number in numbers { is_marked[number] = number < item_count }
   is_marked
+}
+
+fn count_marked(numbers: [Size], is_marked: [Bool]) -> Size {
+  proved require every number in numbers { number < is_marked.size }
+  claim result == numbers.count(number => is_marked[number])
+
+  numbers.count(number => is_marked[number])
 }
 
 // How many of the second card's items are also on the first.
@@ -84,4 +103,12 @@ pub spec fn is_drawn_from<Item: Exact>(card: [Item?], items: [Item]) -> Bool {
   every square in card {
     if square is some(item) { items.has(item) }
   }
+}
+
+pub spec fn is_numbering<Item: Key + Copy + Owned>(
+  number_of: Map<Item, Size>,
+  items: [Item],
+) -> Bool {
+  (every item in items { number_of.has(item) })
+    and every item, number in number_of { number < items.size and items[number] == item }
 }

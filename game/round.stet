@@ -1,6 +1,8 @@
 // A calling order that has one first winner.
 
-import ./card { has_won }
+must not panic
+
+import ./card { completes, has_won }
 import ./deck { Deck, find_repeat }
 
 // `calls` has every item once. The first call is turn 1, so `calls[..turn]` is what has been called
@@ -22,6 +24,10 @@ pub fn play<Item: Key + Copy + Owned>(deck: Deck<Item>, take calls: List<Item>) 
 
   if calls.size != deck.items.size or find_repeat(calls) is not none { return none }
   if not Set.of(calls).has_all(Set.of(deck.items)) { return none }
+
+  prove every card in deck.cards { has_won(card, deck.patterns, calls[..calls.size]) } by {
+    prove completes(card, deck.patterns[0], calls)
+  }
 
   finishing_turns = deck.finishing_turns(calls).map(turn => turn else panic("every item is called"))
   winning_turn = try finishing_turns.min()

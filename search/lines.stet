@@ -3,7 +3,7 @@
 import ../game/card { has_won }
 import ../game/deck { Deck, has_no_repeat }
 import ../game/grid { Pattern }
-import ../game/overlap { is_drawn_from, numbering }
+import ../game/overlap { is_drawn_from, is_numbering, numbering }
 import ../game/round { Round, has_one_first_winner }
 
 // One way for a card to win: the items that one pattern needs on it. An item is its position in the
@@ -32,8 +32,7 @@ fn needed_items<Item: Key + Copy + Owned>(
 ) -> List<Size> {
   proved require every square in pattern.squares { square < card.size }
   proved require has_no_repeat(card) and is_drawn_from(card, items)
-  proved require every item in items { number_of.has(item) }
-  proved require every item, number in number_of { number < items.size and items[number] == item }
+  proved require is_numbering(number_of, items)
   claim are_needed(result, card, pattern, items)
 
   pattern.squares.filter_map(square => card[square]).map(item => number_of[item])
