@@ -1,9 +1,12 @@
 // Searches for a calling order in which one card wins first, within a stretch of turns.
 
+must only panic explicitly
+
 import random { Rng }
 import ./hands { numbers }
-import ./lines { Line, is_usable }
+import ./lines { Line, is_line, is_usable }
 import ./safe_calls { choose_safe_calls }
+import ./sets { is_set_of }
 
 // Turns count from 1, and both ends are included.
 pub data Stretch { earliest: Size, latest: Size }
@@ -20,6 +23,11 @@ pub fn find_calls(
   edit rng: Rng,
 ) -> Outcome {
   require 1 <= stretch.earliest <= stretch.latest <= item_count
+  proved require every line in lines { is_line(line, item_count) }
+  claim if result is :found(calls) {
+    every item in calls { item < item_count }
+  }
+
   claim (result is :impossible) == every line in lines {
     line.items.size > stretch.latest or not is_usable(line, lines)
   }
@@ -66,6 +74,7 @@ pub fn find_calls(
 }
 
 fn can_win_first(line: Line, lines: [Line], item_count: Size) -> Bool {
+  proved require is_line(line, item_count) and every other in lines { is_line(other, item_count) }
   claim result == is_usable(line, lines)
 
   is_needed = marks(line.items, item_count)
@@ -82,19 +91,31 @@ fn attempt(
   stretch: Stretch,
   edit rng: Rng,
 ) -> List<Size>? {
+  proved require is_line(line, item_count) and every other in lines { is_line(other, item_count) }
+  proved require is_usable(line, lines) and max(stretch.earliest, line.items.size) <= stretch.latest
   claim if stretch.earliest <= 1 { result is not none }
+  claim if result is some(calls) {
+    every item in calls { item < item_count }
+  }
 
   is_needed = marks(line.items, item_count)
   winning_call = rng.choice(line.items) else panic("every pattern needs a call")
 
+  // No trap is empty, since a line that's within this one and no shorter has all its items.
+  prove every other in lines {
+    if every item in other.items { line.items.has(item) } { other.items.has(winning_call) }
+  } by {
+    pigeonhole(other.items, item => item, line.items)
+  }
+
   // The winner may complete several of its lines at once, but only with the winning call.
   traps = lines
     .filter(other => other.card != line.card or not other.items.has(winning_call))
-    .map(other => other.items.filter(item => not is_needed[item]))
+    .map(other => unmarked(other.items, is_needed))
 
   fewest = max(stretch.earliest - line.items.size, 0)
   wanted = rng.between(fewest, stretch.latest - line.items.size)
-  spare_items = numbers(item_count).filter(item => not is_needed[item])
+  spare_items = unmarked(numbers(item_count), is_needed)
   extras = choose_safe_calls(spare_items, traps, item_count, fewest, wanted, edit rng)
   if extras.size < fewest { return none }
   order_calls(extras + line.items, winning_call, item_count, edit rng)
@@ -102,19 +123,30 @@ fn attempt(
 
 // Returns all the items: those that are called by the winning turn, and then the rest.
 fn order_calls(opening: [Size], winning_call: Size, item_count: Size, edit rng: Rng) -> List<Size> {
+  proved require winning_call < item_count and every item in opening { item < item_count }
+  claim every item in result { item < item_count }
+
   is_opening = marks(opening, item_count)
   var before = opening.filter(item => item != winning_call)
-  var after = numbers(item_count).filter(item => not is_opening[item])
+  var after = unmarked(numbers(item_count), is_opening)
   rng.shuffle(edit before)
   rng.shuffle(edit after)
   before + [winning_call] + after
 }
 
 fn marks(items: [Size], item_count: Size) -> List<Bool> {
+  proved require every item in items { item < item_count }
   claim result.size == item_count
   claim every item in 0..item_count { result[item] == items.has(item) }
 
   var is_marked = List.filled(item_count, false)
   for item in items { is_marked[item] = true }
   is_marked
+}
+
+fn unmarked(items: [Size], is_marked: [Bool]) -> List<Size> {
+  proved require is_set_of(items, is_marked.size)
+  claim is_set_of(result, is_marked.size) and result == items.filter(item => not is_marked[item])
+
+  items.filter(item => not is_marked[item])
 }

@@ -5,13 +5,14 @@ import ../game/deck { Deck, has_no_repeat }
 import ../game/grid { Pattern }
 import ../game/overlap { is_drawn_from, is_numbering, numbering }
 import ../game/round { Round, has_one_first_winner }
+import ./sets { is_set_of }
 
 // One way for a card to win: the items that one pattern needs on it. An item is its position in the
 // deck's list.
 pub data Line { card: Size, items: List<Size> }
 
 pub fn lines_of<Item: Key + Copy + Owned>(deck: Deck<Item>) -> List<Line> {
-  claim are_lines_of(result, deck)
+  claim are_lines_of(result, deck) and every line in result { is_line(line, deck.items.size) }
 
   number_of = numbering(deck.items)
   var lines = List<Line>()
@@ -36,6 +37,10 @@ fn needed_items<Item: Key + Copy + Owned>(
   claim are_needed(result, card, pattern, items)
 
   pattern.squares.filter_map(square => card[square]).map(item => number_of[item])
+}
+
+pub spec fn is_line(line: Line, item_count: Size) -> Bool {
+  line.items.size > 0 and is_set_of(line.items, item_count)
 }
 
 // A line is no use if its own items complete another card's line. Nor is it if they complete a

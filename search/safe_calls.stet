@@ -1,7 +1,12 @@
 // Chooses items to call without completing any trap. A trap is a set of items that would make a
 // card win if they were all called.
 
+part safe_calls_proof
+
+must not panic
+
 import random { Rng }
+import ./sets { is_index_of, is_set_of }
 
 // How long one choice is worked on. After that, the caller does better to try another winner.
 const max_exchanges = 300
@@ -16,6 +21,13 @@ pub fn choose_safe_calls(
   wanted: Size,
   edit rng: Rng,
 ) -> List<Size> {
+  proved require is_set_of(candidates, item_count)
+  proved require every trap in traps { trap.size > 0 and is_set_of(trap, item_count) }
+  claim every item in result { item < item_count }
+  claim every trap in old traps {
+    any item in trap { not result.has(item) }
+  }
+
   var choice = Choice(traps, item_count)
   candidates.retain(item => choice.danger[item] == 0)  // The others are traps by themselves.
   rng.shuffle(edit candidates)
@@ -23,6 +35,9 @@ pub fn choose_safe_calls(
 
   var dropped = List<Size>()
   for _ in 0..max_exchanges {
+    invariant choice.traps == old traps and choice.is_called.size == item_count
+    invariant every item in candidates { choice.can_call(item) }
+
     if choice.call_count >= needed { break }
 
     // Calling an item that was just dropped would only undo the last exchange.
@@ -37,8 +52,6 @@ pub fn choose_safe_calls(
   candidates.filter(item => choice.is_called[item])
 }
 
-// `uncalled` counts each trap's items that aren't called, and never reaches 0. `danger` counts, for
-// each item, the traps that lack only that item.
 type Choice {
   traps: List<List<Size>>,
   uncalled: List<Int>,
@@ -47,13 +60,39 @@ type Choice {
   danger: List<Int>,
   call_count: Int,
 }
+  claim is_index_of(@traps_with, @traps) and @is_called.size == @traps_with.size
+  claim @call_count == @is_called.count_of(true)
+
+  // `uncalled` counts each trap's items that aren't called, and never reaches 0.
+  claim @uncalled.size == @traps.size and every position, trap in @traps {
+    @uncalled[position] == count_uncalled(trap, @is_called) and @uncalled[position] >= 1
+  }
+
+  // `danger` counts, for each item, the traps that lack only that item.
+  claim is_danger(@danger, @traps_with, @uncalled, @is_called)
 
 fn Choice.new(take traps: List<List<Size>>, item_count: Size) -> Choice {
-  require traps.all(trap => not trap.is_empty())
+  proved require every trap in traps { trap.size > 0 and is_set_of(trap, item_count) }
+  claim result.traps == old traps and result.is_called == List.filled(item_count, false)
 
   var traps_with = List.filled(item_count, List<Size>()), danger = List.filled(item_count, 0)
   for position, trap in traps {
-    for item in trap { traps_with[item].push(position) }
+    invariant traps_with.size == item_count and danger.size == item_count
+    invariant is_index_of(traps_with, traps[..position])
+    invariant every item, holders in traps_with {
+      danger[item] == holders.count(holder => traps[holder].size == 1)
+    }
+
+    spec before = traps_with
+    for done, item in trap {
+      invariant traps_with.size == item_count
+      invariant every i, holders in traps_with {
+        holders == if trap[..done].has(i) { before[i] + [position] } else { before[i] }
+      }
+
+      traps_with[item].push(position)
+    }
+
     if trap is [only] { danger[only] += 1 }
   }
 
@@ -70,23 +109,53 @@ fn Choice.new(take traps: List<List<Size>>, item_count: Size) -> Choice {
 
 // Calls each candidate that's safe, until there are enough.
 fn Choice.fill(edit self, candidates: [Size], wanted: Size) {
+  proved require every item in candidates { item < @is_called.size }
+  claim @has_traps_of(old self)
+
   for item in candidates {
     if @call_count < wanted and not @is_called[item] and @danger[item] == 0 { @call(item) }
   }
 }
 
 fn Choice.call(edit self, item: Size) {
+  proved require item < @is_called.size and not @is_called[item] and @danger[item] == 0
+  claim @has_traps_of(old self)
+
+  proof calling_counts(@traps, @is_called, item)
   @is_called[item] = true
   @call_count += 1
-  for trap in @traps_with[item] {
+  for done, trap in @traps_with[item] {
+    invariant @uncalled.size == @traps.size and every position, count in @uncalled {
+      count == (old @uncalled)[position] - Int(@traps_with[item][..done].has(position))
+    }
+
+    invariant is_danger(@danger, @traps_with, @uncalled, @is_called)
+
+    prove @uncalled[trap] >= 2 and @uncalled[trap] == count_uncalled(@traps[trap], @is_called) + 1
+    proof recounting(@traps_with, @traps, @uncalled, trap, @uncalled[trap] - 1)
     @uncalled[trap] -= 1
-    if @uncalled[trap] == 1 { @danger[@last_uncalled(trap)] += 1 }
+    if @uncalled[trap] == 1 { @danger[last_uncalled(@traps[trap], @is_called)] += 1 }
   }
 }
 
 fn Choice.drop_call(edit self, item: Size) {
-  for trap in @traps_with[item] {
-    if @uncalled[trap] == 1 { @danger[@last_uncalled(trap)] -= 1 }
+  proved require item < @is_called.size and @is_called[item]
+  claim @has_traps_of(old self) and @is_called == (old @is_called).with_item_at(item, false)
+  claim every position, count in @uncalled {
+    count == (old @uncalled)[position] + Int(@traps[position].has(item))
+  }
+
+  proof calling_counts(@traps, @is_called.with_item_at(item, false), item)
+  for done, trap in @traps_with[item] {
+    invariant @uncalled.size == @traps.size and every position, count in @uncalled {
+      count == (old @uncalled)[position] + Int(@traps_with[item][..done].has(position))
+    }
+
+    invariant is_danger(@danger, @traps_with, @uncalled, @is_called)
+
+    prove @uncalled[trap] >= 1 and @uncalled[trap] == count_uncalled(@traps[trap], @is_called)
+    proof recounting(@traps_with, @traps, @uncalled, trap, @uncalled[trap] + 1)
+    if @uncalled[trap] == 1 { @danger[last_uncalled(@traps[trap], @is_called)] -= 1 }
     @uncalled[trap] += 1
   }
 
@@ -96,9 +165,17 @@ fn Choice.drop_call(edit self, item: Size) {
 
 // Drops one call from each trap that lacks only this item, and returns those that it dropped.
 fn Choice.make_safe(edit self, item: Size, edit rng: Rng) -> List<Size> {
+  proved require @can_call(item) and not @is_called[item]
+  claim @has_traps_of(old self) and not @is_called[item] and @danger[item] == 0
+
   var dropped = List<Size>()
-  for trap in copy @traps_with[item] {
+  for done, trap in copy @traps_with[item] {
+    invariant @has_traps_of(old self) and not @is_called[item]
+    invariant every safe in @traps_with[item][..done] { @uncalled[safe] > 1 }
+
     if @uncalled[trap] > 1 { continue }
+    proof only_one_uncalled(@traps[trap], @is_called, item)
+    prove @traps[trap][0] != item or @traps[trap][1] != item
     other = rng.choice(@traps[trap].filter(each => each != item))
       else panic("the item is a trap by itself")
     @drop_call(other)
@@ -108,6 +185,16 @@ fn Choice.make_safe(edit self, item: Size, edit rng: Rng) -> List<Size> {
   dropped
 }
 
-fn Choice.last_uncalled(self, trap: Size) -> Size {
-  @traps[trap].first_where(item => not @is_called[item]) else panic("no trap is ever complete")
+fn last_uncalled(trap: [Size], is_called: [Bool]) -> Size {
+  proved require is_set_of(trap, is_called.size) and count_uncalled(trap, is_called) == 1
+  claim trap.has(result) and every item in trap { is_called[item] == (item != result) }
+
+  for item in trap {
+    if not is_called[item] {
+      proof only_one_uncalled(trap, is_called, item)
+      return item
+    }
+  }
+
+  never
 }

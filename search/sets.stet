@@ -1,0 +1,16 @@
+// The terms that the searches' claims are written in. They keep sets of numbers as lists.
+
+// The numbers are all different, and less than `count`.
+pub spec fn is_set_of(members: [Size], count: Int) -> Bool {
+  members.all_distinct(member => member) and every member in members { member < count }
+}
+
+// `holders` has, for each item, the positions of the sets that hold it.
+pub spec fn is_index_of(holders: [List<Size>], sets: [List<Size>]) -> Bool {
+  (every position, set in sets {
+    is_set_of(set, holders.size) and every item in set { holders[item].has(position) }
+  })
+    and every item, positions in holders {
+      is_set_of(positions, sets.size) and every position in positions { sets[position].has(item) }
+    }
+}
