@@ -1,6 +1,6 @@
 // Searches for a calling order in which one card wins first, within a stretch of turns.
 
-must only panic explicitly
+must not panic
 
 import random { Rng }
 import ./hands { numbers }

@@ -1,7 +1,10 @@
 // Deals hands that are all different, and that use the items evenly.
 
+must not panic
+
 import random { Rng }
 import ../game/layouts { count_layouts, one_more_square }
+import ./sets { is_hand, is_set_of }
 
 // The items on a card's squares, apart from the free ones. An item is its position in the deck's
 // list.
@@ -33,6 +36,8 @@ pub fn even_hands(
 ) -> List<Hand> {
   require 1 <= hand_size <= item_count
   require count_possible_hands(item_count, hand_size) is not some(most) or hand_count <= most
+  proved require hand_size * hand_count <= 1 << 56
+  claim every hand in result { is_hand(hand, item_count, hand_size) }
 
   hands = draw_from_bag(item_count, hand_size, hand_count, edit rng)
   if Set.of(hands).size == hand_count { return hands }
@@ -43,14 +48,26 @@ pub fn even_hands(
 
 // Draws at random from a bag of all the items, which is only refilled once it's empty.
 fn draw_from_bag(item_count: Size, hand_size: Size, hand_count: Size, edit rng: Rng) -> List<Hand> {
+  proved require hand_size <= item_count
+  claim every hand in result { is_hand(hand, item_count, hand_size) }
+
   var hands = List<Hand>(), bag = List<Size>()
   for _ in 0..hand_count {
+    invariant is_set_of(bag, item_count)
+    invariant every hand in hands { is_hand(hand, item_count, hand_size) }
+
     var hand = bag.split_off(max(bag.size - hand_size, 0))
     if hand.size < hand_size {
       held = Set.of(hand)
-      bag = shuffled_numbers(item_count, edit rng).filter(item => not held.has(item))
+      refill = shuffled_numbers(item_count, edit rng)
+      bag = refill.filter(item => not held.has(item))
+      proof pigeonhole(refill.filter(item => held.has(item)), item => item, hand)
+      prove bag.size + hand.size >= item_count
+      prove is_set_of(bag, item_count) and every item in bag { not hand.has(item) }
       hand.append(bag.split_off(bag.size - (hand_size - hand.size)))
+      prove is_hand(hand, item_count, hand_size)
       bag.extend(held.keys())
+      prove is_set_of(bag, item_count)
       rng.shuffle(edit bag)
     }
 
@@ -65,6 +82,9 @@ fn draw_from_bag(item_count: Size, hand_size: Size, hand_count: Size, edit rng: 
 // the same number of steps along gives another hand. A hand's full set of these rotations uses
 // every item equally, and has just one hand that begins with item 0, which stands for the set.
 fn rotate_hands(item_count: Size, hand_size: Size, hand_count: Size, edit rng: Rng) -> List<Hand> {
+  proved require 1 <= hand_size <= item_count and hand_size * hand_count <= 1 << 56
+  claim every hand in result { is_hand(hand, item_count, hand_size) }
+
   ring = shuffled_numbers(item_count, edit rng)
   run = numbers(hand_size)
   base_count = hand_count.ceil_div(item_count)
@@ -80,7 +100,7 @@ fn rotate_hands(item_count: Size, hand_size: Size, hand_count: Size, edit rng: R
   // around the ring. Whenever they come back to where they began, they move on by one.
   runs_per_cycle = item_count / item_count.gcd(hand_size)
   for at in 0..hand_count - hands.size {
-    hands.push(rotated(run, at * hand_size + at / runs_per_cycle, ring))
+    hands.push(rotated(run, (at * hand_size + at / runs_per_cycle) % item_count, ring))
   }
 
   rng.shuffle(edit hands)
@@ -98,6 +118,7 @@ fn choose_bases(
   edit rng: Rng,
 ) -> List<Hand> {
   require 1 <= hand_size <= item_count
+  claim every base in result { is_hand(base, item_count, hand_size) }
 
   later_items = numbers(item_count).split_off(1)
   var bases = Set.of([numbers(hand_size)])
@@ -117,10 +138,16 @@ fn choose_bases(
 // Each digit of the position picks one of the items that are left.
 fn nth_arrangement(take items: List<Size>, size: Size, position: Size) -> List<Size> {
   require size <= items.size
+  proved require items.all_distinct(item => item)
+  claim result.size == size and result.all_distinct(item => item)
+  claim every item in result { (old items).has(item) }
 
   var picked = List<Size>(), digits = position
   for done in 0..size {
-    invariant items.size >= size - done
+    invariant items.size >= size - done and picked.size == done
+    invariant items.all_distinct(item => item) and picked.all_distinct(item => item)
+    invariant every item in items { (old items).has(item) and not picked.has(item) }
+    invariant every item in picked { (old items).has(item) }
 
     digit = digits % items.size
     digits /= items.size
@@ -131,6 +158,9 @@ fn nth_arrangement(take items: List<Size>, size: Size, position: Size) -> List<S
 }
 
 fn rotated(hand: Hand, steps: Size, ring: [Size]) -> Hand {
+  proved require is_set_of(hand, ring.size) and is_set_of(ring, ring.size) and steps < ring.size
+  claim is_hand(result, ring.size, hand.size)
+
   hand.map(item => ring[(item + steps) % ring.size])
 }
 
@@ -141,6 +171,8 @@ pub fn numbers(count: Size) -> List<Size> {
 }
 
 pub fn shuffled_numbers(count: Size, edit rng: Rng) -> List<Size> {
+  claim is_hand(result, count, count)
+
   var shuffled = numbers(count)
   rng.shuffle(edit shuffled)
   shuffled

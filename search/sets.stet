@@ -14,3 +14,7 @@ pub spec fn is_index_of(holders: [List<Size>], sets: [List<Size>]) -> Bool {
       is_set_of(positions, sets.size) and every position in positions { sets[position].has(item) }
     }
 }
+
+pub spec fn is_hand(hand: [Size], item_count: Int, hand_size: Int) -> Bool {
+  hand.size == hand_size and is_set_of(hand, item_count)
+}
