@@ -4,6 +4,7 @@
 
 pub module
 
+must only panic explicitly
 must terminate
 
 import random { Rng }
@@ -19,6 +20,7 @@ import ./game/round as game_round {
 import ./game/sharing { floor_is_forced, must_share }
 import ./search/calling { Stretch, find_calls }
 import ./search/lines { lines_of, winner_has_usable_line }
+import ./search/sets { is_hand }
 import ./search/trading { lower_overlap, overlap_floor }
 import ./search/hands { Hand, count_possible_hands, even_hands }
 
@@ -131,6 +133,8 @@ pub fn deal<Item: Key + Copy + Owned>(
 }
 
 fn check_card_count(item_count: Size, hand_size: Size, card_count: Int) fails DealError {
+  require hand_size >= 1
+
   if card_count < 1 { fail :no_cards }
 
   // All the cards' items together have to be few enough to count as a size.
@@ -140,8 +144,12 @@ fn check_card_count(item_count: Size, hand_size: Size, card_count: Int) fails De
 }
 
 fn lay_out<Item: Key + Copy + Owned>(hand: Hand, items: [Item], grid: Grid) -> Card<Item> {
+  proved require is_hand(hand, items.size, grid.is_free.count_of(false))
+
   var card = Card<Item>(), placed = 0
-  for is_free in grid.is_free {
+  for at, is_free in grid.is_free {
+    invariant placed == grid.is_free[..at].count_of(false)
+
     if is_free {
       card.push(none)
     } else {

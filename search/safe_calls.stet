@@ -6,7 +6,7 @@ part safe_calls_proof
 must not panic
 
 import random { Rng }
-import ./sets { is_index_of, is_set_of }
+import ./sets { index_of, is_index_of, is_set_of }
 
 // How long one choice is worked on. After that, the caller does better to try another winner.
 const max_exchanges = 300
@@ -75,27 +75,8 @@ fn Choice.new(take traps: List<List<Size>>, item_count: Size) -> Choice {
   proved require every trap in traps { trap.size > 0 and is_set_of(trap, item_count) }
   claim result.traps == old traps and result.is_called == List.filled(item_count, false)
 
-  var traps_with = List.filled(item_count, List<Size>()), danger = List.filled(item_count, 0)
-  for position, trap in traps {
-    invariant traps_with.size == item_count and danger.size == item_count
-    invariant is_index_of(traps_with, traps[..position])
-    invariant every item, holders in traps_with {
-      danger[item] == holders.count(holder => traps[holder].size == 1)
-    }
-
-    spec before = traps_with
-    for done, item in trap {
-      invariant traps_with.size == item_count
-      invariant every i, holders in traps_with {
-        holders == if trap[..done].has(i) { before[i] + [position] } else { before[i] }
-      }
-
-      traps_with[item].push(position)
-    }
-
-    if trap is [only] { danger[only] += 1 }
-  }
-
+  traps_with = index_of(traps, item_count)
+  danger = traps_with.map(holders => holders.count(trap => traps[trap].size == 1))
   uncalled = traps.map(trap => Int(trap.size))
   Choice {
     traps,

@@ -1,4 +1,26 @@
-// The terms that the searches' claims are written in. They keep sets of numbers as lists.
+// Sets of numbers, which the searches keep as lists.
+
+// Returns, for each item, the positions of the sets that hold it.
+pub fn index_of(sets: [List<Size>], item_count: Size) -> List<List<Size>> {
+  proved require every set in sets { is_set_of(set, item_count) }
+  claim result.size == item_count and is_index_of(result, sets)
+
+  var holders = List.filled(item_count, List<Size>())
+  for position, set in sets {
+    invariant holders.size == item_count and is_index_of(holders, sets[..position])
+
+    spec before = holders
+    for done, item in set {
+      invariant holders.size == item_count and every each, positions in holders {
+        positions == if set[..done].has(each) { before[each] + [position] } else { before[each] }
+      }
+
+      holders[item].push(position)
+    }
+  }
+
+  holders
+}
 
 // The numbers are all different, and less than `count`.
 pub spec fn is_set_of(members: [Size], count: Int) -> Bool {

@@ -1,9 +1,12 @@
 // Lowers the overlap between hands by trading items, one for one, which leaves each item's use as
 // it was.
 
+must not panic
+
 import random { Rng }
 import ../game/sharing { least_sharing }
 import ./hands { Hand, numbers }
+import ./sets { index_of, is_hand, is_index_of, is_set_of }
 
 // A trade that makes things worse is made this often, so that the search can leave a dead end.
 const setback_chance = 0.001
@@ -13,6 +16,7 @@ const setback_chance = 0.001
 // and some pair has at least the average.
 pub fn overlap_floor(item_count: Size, hand_size: Size, hand_count: Size) -> Int {
   require 1 <= hand_size <= item_count and hand_size * hand_count <= 1 << 56
+  claim 0 <= result <= hand_size
   claim if hand_count < 2 {
     result == 0
   } else {
@@ -25,6 +29,9 @@ pub fn overlap_floor(item_count: Size, hand_size: Size, hand_count: Size) -> Int
   uses = total_uses / item_count
   sharing = i128(uses) * (total_uses + total_uses % item_count - item_count)
   pairs = i128(hand_count) * (hand_count - 1)
+  prove uses <= hand_count and 0 <= sharing <= uses * total_uses
+  prove if uses == hand_count { hand_size == item_count and total_uses % item_count == 0 }
+  prove sharing <= hand_size * pairs
   Int((sharing + pairs - 1) / pairs)
 }
 
@@ -37,8 +44,16 @@ pub fn lower_overlap(
   max_trades: Size,
   edit rng: Rng,
 ) -> List<Hand> {
+  proved require goal >= 0 and every hand in hands { is_hand(hand, item_count, hands[0].size) }
+  claim every hand in result { is_hand(hand, item_count, (old hands)[0].size) }
+  claim result.size == old hands.size
+
   var market = Market(hands, item_count)
   for limit in reverse goal..market.largest_overlap() {
+    invariant market.holders.size == item_count and have_same_sizes(market.hands, old hands)
+    invariant have_same_sizes(hands, old hands)
+      and every hand in hands { is_set_of(hand, item_count) }
+
     if not market.reach(limit, max_trades, edit rng) { break }
     hands = market.hands
   }
@@ -48,6 +63,8 @@ pub fn lower_overlap(
 
 // `holders` has, for each item, the positions of the hands that hold it.
 type Market { hands: List<Hand>, holders: List<List<Size>> }
+  claim is_index_of(@holders, @hands)
+  claim every hand in @hands { hand.size == @hands[0].size }
 
 // One side of a trade. `shared` counts the items that its hand shares with each other hand.
 type Trader { hand: Size, shared: List<Int> }
@@ -56,18 +73,27 @@ type Trader { hand: Size, shared: List<Int> }
 type Offer { item: Size, cost: Int }
 
 fn Market.new(hands: [Hand], item_count: Size) -> Market {
-  var holders = List.filled(item_count, List<Size>())
-  for position, hand in hands {
-    for item in hand { holders[item].push(position) }
-  }
+  proved require every hand in hands { is_hand(hand, item_count, hands[0].size) }
+  claim result.hands == hands and result.holders.size == item_count
 
-  Market { hands: copy hands, holders }
+  Market { hands: copy hands, holders: index_of(hands, item_count) }
 }
 
 fn Market.trader(self, hand: Size) -> Trader {
+  proved require hand < @hands.size
+  claim result.hand == hand and result.shared[hand] == 0 and @has_trader(result, 0)
+
   var shared = List.filled(@hands.size, 0)
-  for item in @hands[hand] {
-    for holder in @holders[item] { shared[holder] += 1 }
+  for done, item in @hands[hand] {
+    invariant shared.size == @hands.size and every count in shared { 0 <= count <= done }
+
+    for at, holder in @holders[item] {
+      invariant shared.size == @hands.size and every other, count in shared {
+        0 <= count <= done + Int(@holders[item][..at].has(other))
+      }
+
+      shared[holder] += 1
+    }
   }
 
   shared[hand] = 0
@@ -82,11 +108,16 @@ fn Market.largest_overlap(self) -> Int {
 
 // Trades until no two hands share more than the limit. Returns false if it runs out of tries.
 fn Market.reach(edit self, limit: Int, max_trades: Size, edit rng: Rng) -> Bool {
+  proved require limit >= 0
+  claim @holders.size == old @holders.size and have_same_sizes(@hands, old @hands)
+
   // Of any two hands that share too much, at least one is waiting here.
   var waiting = Deque<Size>(), is_waiting = List.filled(@hands.size, true), trades_left = max_trades
   for hand in 0..@hands.size { waiting.push_back(hand) }
 
   while waiting.pop_front() is some(hand) {
+    invariant @holders.size == old @holders.size and have_same_sizes(@hands, old @hands)
+    invariant is_waiting.size == @hands.size and every each in waiting { each < @hands.size }
     decreases 2 * trades_left + waiting.size
 
     is_waiting[hand] = false
@@ -110,10 +141,15 @@ fn Market.reach(edit self, limit: Int, max_trades: Size, edit rng: Rng) -> Bool 
 
 // Each side gives the item that helps most. The trade is usually undone if it does harm overall.
 fn Market.try_trade(edit self, edit first: Trader, edit second: Trader, limit: Int, edit rng: Rng) {
+  proved require @has_trader(first, 0) and @has_trader(second, 0)
+  claim first.hand == old first.hand and second.hand == old second.hand
+  claim @holders.size == old @holders.size and have_same_sizes(@hands, old @hands)
+
   first_only = @hands[first.hand].filter(item => not @hands[second.hand].has(item))
   second_only = @hands[second.hand].filter(item => not @hands[first.hand].has(item))
   if first_only.is_empty() { return }
 
+  proof differ_both_ways(@hands[first.hand], @hands[second.hand])
   given = @best_offer(first_only, first, second, limit, edit rng)
   @shift_sharing(given.item, edit first, edit second)
   taken = @best_offer(second_only, second, first, limit, edit rng)
@@ -137,6 +173,10 @@ fn Market.best_offer(
   limit: Int,
   edit rng: Rng,
 ) -> Offer {
+  proved require items.size > 0 and every item in items { item < @holders.size }
+  proved require giver.shared.size == @hands.size and receiver.shared.size == @hands.size
+  claim items.has(result.item) and result.cost.abs() <= @hands.size
+
   var offers =
     items.map(item => Offer { item, cost: @cost_of_giving(item, giver, receiver, limit) })
   rng.shuffle(edit offers)  // This breaks ties by chance.
@@ -144,8 +184,15 @@ fn Market.best_offer(
 }
 
 fn Market.cost_of_giving(self, item: Size, giver: Trader, receiver: Trader, limit: Int) -> Int {
+  proved require item < @holders.size
+  proved require giver.shared.size == @hands.size and receiver.shared.size == @hands.size
+  claim result.abs() <= @hands.size
+
+  proof pigeonhole_in_range(@holders[item], holder => holder, 0, @hands.size)
   var cost = 0
-  for holder in @holders[item] {
+  for done, holder in @holders[item] {
+    invariant -done <= cost <= done
+
     if holder != giver.hand {
       cost += Int(receiver.shared[holder] >= limit) - Int(giver.shared[holder] > limit)
     }
@@ -156,7 +203,16 @@ fn Market.cost_of_giving(self, item: Size, giver: Trader, receiver: Trader, limi
 
 // Counts an item as shared with its other holders by the receiver, and no longer by the giver.
 fn Market.shift_sharing(self, item: Size, edit giver: Trader, edit receiver: Trader) {
-  for holder in @holders[item] {
+  proved require item < @holders.size and @has_trader(giver, 1) and @has_trader(receiver, 1)
+  claim giver.has_shifted(old giver) and receiver.has_shifted(old receiver)
+
+  for done, holder in @holders[item] {
+    invariant giver.has_shifted(old giver) and receiver.has_shifted(old receiver)
+    invariant every later in @holders[item][done..] {
+      giver.shared[later] == (old giver).shared[later]
+        and receiver.shared[later] == (old receiver).shared[later]
+    }
+
     if holder != giver.hand and holder != receiver.hand {
       giver.shared[holder] -= 1
       receiver.shared[holder] += 1
@@ -165,5 +221,36 @@ fn Market.shift_sharing(self, item: Size, edit giver: Trader, edit receiver: Tra
 }
 
 fn substitute(edit values: List<Size>, from: Size, to: Size) {
+  proved require values.all_distinct(value => value) and values.has(from) and not values.has(to)
+  claim values.size == old values.size and values.all_distinct(value => value)
+  claim every value: Size {
+    values.has(value) == (value == to or (value != from and (old values).has(value)))
+  }
+
   values[values.find(from) else panic("the hands and their holders agree")] = to
+}
+
+// The trader has a count for each hand, from 0 to a hand's size, give or take `slack`.
+spec fn Market.has_trader(self, trader: Trader, slack: Int) -> Bool {
+  trader.hand < @hands.size
+    and trader.shared.size == @hands.size
+    and every count in trader.shared { -slack <= count <= @hands[trader.hand].size + slack }
+}
+
+// No count has changed by more than one.
+spec fn Trader.has_shifted(self, before: Trader) -> Bool {
+  @hand == before.hand
+    and @shared.size == before.shared.size
+    and every at, count in @shared { before.shared[at] - 1 <= count <= before.shared[at] + 1 }
+}
+
+spec fn have_same_sizes(a: [Hand], b: [Hand]) -> Bool {
+  a.size == b.size and every at, hand in a { hand.size == b[at].size }
+}
+
+proof fn differ_both_ways(a: [Size], b: [Size]) {
+  require a.size == b.size, b.all_distinct(item => item), any item in a { not b.has(item) }
+  claim any item in b { not a.has(item) }
+
+  if every item in b { a.has(item) } { pigeonhole(b, item => item, a) }
 }
