@@ -33,7 +33,7 @@ pub fn finishing_turns<Item: Key + Copy + Owned>(
   patterns: [Pattern],
   calls: [Item],
 ) -> List<Size?> {
-  proved require cards.all(card => stay_within(patterns, card.size))
+  proved require every card in cards { stay_within(patterns, card.size) }
   claim result.size == cards.size
   claim every i, card in cards {
     every turn in 0..=calls.size {
@@ -103,8 +103,11 @@ fn completing_turn<Item: Key + Copy + Owned>(
   latest
 }
 
-pub fn stay_within(patterns: [Pattern], square_count: Size) -> Bool {
-  patterns.all(pattern => pattern.squares.all(square => square < square_count))
+// If this were an ordinary function, a user's release couldn't prove the guards that rely on it.
+pub spec fn stay_within(patterns: [Pattern], square_count: Int) -> Bool {
+  every pattern in patterns {
+    every square in pattern.squares { square < square_count }
+  }
 }
 
 // The rule of the game, which the claims here and elsewhere are written in.

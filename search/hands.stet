@@ -123,11 +123,15 @@ fn choose_bases(
   later_items = numbers(item_count).split_off(1)
   var bases = Set.of([numbers(hand_size)])
   for _ in 0..max_draws {
+    invariant every base in bases { is_hand(base, item_count, hand_size) }
+
     if bases.size >= count { break }
     _ = bases.add([Size(0)] + rng.sample(later_items, hand_size - 1))
   }
 
   for position in 0..count {
+    invariant every base in bases { is_hand(base, item_count, hand_size) }
+
     if bases.size >= count { break }
     _ = bases.add([Size(0)] + nth_arrangement(copy later_items, hand_size - 1, position))
   }

@@ -12,12 +12,27 @@ import ./sets { is_set_of }
 pub data Line { card: Size, items: List<Size> }
 
 pub fn lines_of<Item: Key + Copy + Owned>(deck: Deck<Item>) -> List<Line> {
-  claim are_lines_of(result, deck) and every line in result { is_line(line, deck.items.size) }
+  claim every line in result { is_line(line, deck.items.size) }
+  claim are_lines_of(result, deck)
 
   number_of = numbering(deck.items)
   var lines = List<Line>()
   for position, card in deck.cards {
-    for pattern in deck.patterns {
+    // Without these, the proof is slow, and each program that uses the package repeats it.
+    invariant every line in lines { is_line(line, deck.items.size) and is_line_of(line, deck) }
+    invariant every done in 0..position {
+      every pattern in deck.patterns { has_line(lines, deck, done, pattern) }
+    }
+
+    for at, pattern in deck.patterns {
+      // The same, and this card's lines so far.
+      invariant every line in lines { is_line(line, deck.items.size) and is_line_of(line, deck) }
+      invariant every done in 0..position {
+        every each in deck.patterns { has_line(lines, deck, done, each) }
+      }
+
+      invariant every each in deck.patterns[..at] { has_line(lines, deck, position, each) }
+
       lines.push(Line { card: position, items: needed_items(card, pattern, deck.items, number_of) })
     }
   }
@@ -34,6 +49,8 @@ fn needed_items<Item: Key + Copy + Owned>(
   proved require every square in pattern.squares { square < card.size }
   proved require has_no_repeat(card) and is_drawn_from(card, items)
   proved require is_numbering(number_of, items)
+  proved require any square in pattern.squares { card[square] is not none }
+  claim result.size > 0 and is_set_of(result, items.size)
   claim are_needed(result, card, pattern, items)
 
   pattern.squares.filter_map(square => card[square]).map(item => number_of[item])
@@ -55,18 +72,26 @@ pub spec fn is_usable(line: Line, lines: [Line]) -> Bool {
 
 // There's a line for each pattern on each card, and no other.
 pub spec fn are_lines_of<Item: Key + Copy + Owned>(lines: [Line], deck: Deck<Item>) -> Bool {
-  (every line in lines {
-    line.card < deck.cards.size and any pattern in deck.patterns {
-      are_needed(line.items, deck.cards[line.card], pattern, deck.items)
-    }
-  })
-    and every position, card in deck.cards {
-      every pattern in deck.patterns {
-        any line in lines {
-          line.card == position and are_needed(line.items, card, pattern, deck.items)
-        }
-      }
-    }
+  (every line in lines { is_line_of(line, deck) }) and every card in 0..deck.cards.size {
+    every pattern in deck.patterns { has_line(lines, deck, card, pattern) }
+  }
+}
+
+spec fn is_line_of<Item: Key + Copy + Owned>(line: Line, deck: Deck<Item>) -> Bool {
+  line.card < deck.cards.size and any pattern in deck.patterns {
+    are_needed(line.items, deck.cards[line.card], pattern, deck.items)
+  }
+}
+
+spec fn has_line<Item: Key + Copy + Owned>(
+  lines: [Line],
+  deck: Deck<Item>,
+  card: Int,
+  pattern: Pattern,
+) -> Bool {
+  0 <= card < deck.cards.size and any line in lines {
+    line.card == card and are_needed(line.items, deck.cards[card], pattern, deck.items)
+  }
 }
 
 // The numbers are those of the items on the pattern's squares, once each.
@@ -76,6 +101,8 @@ spec fn are_needed<Item: Exact>(
   pattern: Pattern,
   items: [Item],
 ) -> Bool {
+  opaque
+
   numbers.all_distinct(number => number)
     and (every number in numbers {
       number < items.size
@@ -96,6 +123,7 @@ pub proof fn winner_has_usable_line<Item: Key + Copy + Owned>(
   lines: [Line],
 ) {
   require are_lines_of(lines, deck), has_one_first_winner(round, deck)
+  require lines.size <= Size.max_items()
   claim any line in lines {
     line.items.size <= min(round.winning_turn, deck.items.size) and is_usable(line, lines)
   }

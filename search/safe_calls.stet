@@ -49,6 +49,12 @@ pub fn choose_safe_calls(
     choice.fill(candidates, wanted)
   }
 
+  prove every trap in choice.traps {
+    any item in trap { not choice.is_called[item] }
+  } by {
+    prove count_uncalled(trap, choice.is_called) >= 1
+  }
+
   candidates.filter(item => choice.is_called[item])
 }
 

@@ -58,6 +58,7 @@ proof fn recounting(
   count: Int,
 ) {
   require is_index_of(traps_with, traps), trap < traps.size, uncalled.size == traps.size
+  require traps_with.size <= Size.max_items()
   claim every item, holders in traps_with {
     count_nearly_complete(holders, uncalled.with_item_at(trap, count))
       == count_nearly_complete(holders, uncalled)

@@ -159,10 +159,22 @@ fn Market.try_trade(edit self, edit first: Trader, edit second: Trader, limit: I
   }
 
   @shift_sharing(taken.item, edit second, edit first)
-  substitute(edit @hands[first.hand], given.item, taken.item)
-  substitute(edit @hands[second.hand], taken.item, given.item)
-  substitute(edit @holders[given.item], first.hand, second.hand)
-  substitute(edit @holders[taken.item], second.hand, first.hand)
+  @swap_items(first.hand, given.item, second.hand, taken.item)
+}
+
+fn Market.swap_items(edit self, first: Size, given: Size, second: Size, taken: Size) {
+  proved require first < @hands.size and @hands[first].has(given) and not @hands[first].has(taken)
+  proved require second < @hands.size
+    and @hands[second].has(taken)
+    and not @hands[second].has(given)
+  claim @holders.size == old @holders.size and have_same_sizes(@hands, old @hands)
+
+  substitute(edit @hands[first], given, taken)
+  substitute(edit @hands[second], taken, given)
+  substitute(edit @holders[given], first, second)
+  substitute(edit @holders[taken], second, first)
+  prove every hand in @hands { is_set_of(hand, @holders.size) }
+  prove every positions in @holders { is_set_of(positions, @hands.size) }
 }
 
 fn Market.best_offer(

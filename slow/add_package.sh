@@ -1,0 +1,43 @@
+#!/bin/sh
+# Adds the package to a new program, and releases that. A user's release proves the package's guards
+# again, for their own types of item and without proofs/found/, so a proof that passes here can
+# still fail there. Run this from the project's top after you change a proof.
+set -eu
+
+package=$PWD
+program=$(mktemp -d)
+trap 'rm -rf "$program"' EXIT
+cd "$program"
+stet new . tool empty > /dev/null
+
+stet add "$package" games/bingo > added.txt 2>&1 || { cat added.txt; exit 1; }
+if grep -E 'unproved guard|may not terminate' added.txt; then exit 1; fi
+
+rm -f src/main.tests
+cat > src/main.stet <<'END'
+import games/bingo { Deck, Grid }
+import random
+
+type Color = red | green | blue
+data Picture { id: u8, tags: List<Text> }
+
+fn play<Item: Key + Copy + Owned>(items: List<Item>) {
+  var rng = random.new(1)
+  grid = Grid(1, 2)
+  cards = bingo.deal(items, grid, grid.lines(), card_count: 2, edit rng).cards
+  deck = Deck.of(items, grid, grid.lines(), cards)
+  round = bingo.plan(deck, earliest: 2, latest: 3, edit rng)
+  Console.print(deck.check_claim(round.winner, round.calls)?.name else "no win")
+}
+
+fn main() {
+  play(copy Color.all)
+  play<Text>(["ant", "bear", "crab"])
+  play<Int?>([none, 1, 2])
+  play<(Int, Bool)>([(1, true), (1, false), (2, true)])
+  play(List<Picture>.filled_by(3, id => Picture { id: u8(id), tags: [] }))
+}
+END
+
+stet release
+test "$(out/main | grep -c '^row 1$')" = 5
