@@ -54,6 +54,10 @@ test "an overlap limit is kept" {
   }
 }
 
+test "a deal stops lowering the overlap once it meets the limit" {
+  expect deal_balls(75, classic(), 30, max_overlap: 10).overlap == 10
+}
+
 test "cards share nothing if there are items enough" {
   expect deal_balls(72, classic(), 3, max_overlap: 0).overlap == 0
   expect deal_balls(71, classic(), 3, max_overlap: 0) fails DealError.overlap_impossible(1)

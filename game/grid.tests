@@ -41,6 +41,7 @@ test "a pattern fits only a grid of its own size" {
   corners = Grid(2, 3).corners()
   expect Grid(2, 3, free: [(0, 0)]).fits(corners)
   expect not Grid(3, 2).fits(corners) and not Grid(3, 3).fits(corners)
+  expect not Grid(2, 4).fits(corners)
 }
 
 test "a grid with no room for an item is refused" {

@@ -20,6 +20,31 @@ test "any number of hands can be dealt, up to all that there are" {
   }
 }
 
+// How the last set's runs go round the ring depends on the factors that the two sizes share.
+test "rotation is even wherever its last set is cut short" {
+  item_count = each(1..=18)
+  hand_size = each(1..=item_count)
+  var rng = random.new(1)
+  most = min(count_possible_hands(item_count, hand_size) else Int.max_value(), 2 * item_count)
+  for hand_count in 1..=most {
+    hands = rotate_hands(item_count, hand_size, hand_count, edit rng)
+    expect_even_and_distinct(hands, item_count, hand_size, hand_count)
+  }
+}
+
+test "rotation may deal any hand, and the hands in any order" {
+  var rng = random.new(1)
+  expect Set.of(List.filled_by(200, _ => rotate_hands(4, 2, 1, edit rng))).size == 12
+  expect Set.of(List.filled_by(500, _ => copy rotate_hands(3, 2, 6, edit rng)[..2])).size == 30
+}
+
+// The fourth hand takes the last of seven items, which then goes back in the refilled bag.
+test "the item that emptied the bag may or may not be in the next hand" {
+  var rng = random.new(1)
+  deals = List.filled_by(50, _ => draw_from_bag(7, 2, 5, edit rng))
+  expect 0 < deals.count(hands => hands[4].any(item => hands[3].has(item))) < 50
+}
+
 test "the bag is even, however often it's refilled" (seed: Int) {
   var rng = random.new(seed)
   item_count = rng.between(24, 80)

@@ -1,4 +1,4 @@
-// Plans many rounds on the same cards, to see who wins, and that the calls don't give it away.
+// Deals and plans many times over, to see who wins, and that nothing gives a round away.
 
 import bingo { Deck, Grid, Round }
 import random
@@ -89,4 +89,16 @@ test "if only one card can win alone, it wins every round" {
   lone_patterns = count_lone_patterns(deck)
   expect lone_patterns.count(count => count > 0) == 1
   expect plan_many(deck, 1, 8, 100).all(round => lone_patterns[round.winner] > 0)
+}
+
+// The second card gets the item that the first left in the bag.
+test "an item that's left over from one card may be on any square of the next" {
+  var rng = random.new(1), is_first = List<Bool>()
+  grid = Grid(1, 2)
+  for _ in 0..800 {
+    cards = bingo.deal([0, 1, 2], grid, grid.lines(), card_count: 2, edit rng, max_trades: 0).cards
+    is_first.push(not cards[0].has(cards[1][0]))
+  }
+
+  expect_equal_shares(is_first, kinds: 2)
 }
