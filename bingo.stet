@@ -147,9 +147,7 @@ fn lay_out<Item: Key + Copy + Owned>(hand: Hand, items: [Item], grid: Grid) -> C
   proved require is_hand(hand, items.size, grid.is_free.count_of(false))
 
   var card = Card<Item>(), placed = 0
-  for at, is_free in grid.is_free {
-    invariant placed == grid.is_free[..at].count_of(false)
-
+  for is_free in grid.is_free {
     if is_free {
       card.push(none)
     } else {

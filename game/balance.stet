@@ -20,7 +20,6 @@ fn count_uses<Item: Key + Copy + Owned>(cards: [Card<Item>]) -> Map<Item, Int> {
 
   var uses = Map<Item, Int>()
   for done, card in cards {
-    invariant every item: Item { (uses.get(item) else 0) == use_count(cards[..done], item) }
     invariant every item: Item { 0 <= use_count(cards[..done], item) <= done }
 
     for at, square in card {

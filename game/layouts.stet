@@ -92,6 +92,7 @@ proof fn numbers_differ<Item: Exact>(a: [Item?], b: [Item?], items: [Item], is_f
 
   if a.size == 0 { return }
   if a[0] != b[0] {
+    // Their lowest digits differ.
     prove number_of(a, items).floor_mod(items.size) != number_of(b, items).floor_mod(items.size)
   } else if a[0] is some(item) and items.find(item) is some(digit) {
     numbers_differ(a[1..], b[1..], items.without(digit), is_free[1..])

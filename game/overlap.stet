@@ -16,6 +16,7 @@ pub fn largest_overlap<Item: Key + Copy + Owned>(items: [Item], cards: [Card<Ite
   numbered = cards.map(card => number_squares(card, items, number_of))
   var largest: Size = 0
   for a, numbers in numbered {
+    // The pairs of earlier cards are done.
     invariant every i in 0..a {
       every b in 0..i { overlap(cards[i], cards[b]) <= largest }
     }
@@ -27,6 +28,7 @@ pub fn largest_overlap<Item: Key + Copy + Owned>(items: [Item], cards: [Card<Ite
         every j in 0..i { overlap(cards[i], cards[j]) <= largest }
       }
 
+      // So are this card's pairs so far.
       invariant every j in 0..b { overlap(cards[a], cards[j]) <= largest }
 
       shared = count_marked(numbered[b], is_on_card)

@@ -101,9 +101,6 @@ proof fn uses_add_up<Item: Exact>(cards: [List<Item?>], items: [Item], grid: Gri
     overlap_by_item(card, card, items)
     fills_every_square(card, grid.is_free)
     prove overlap(card, card) == card.count(square => square is not none)
-    prove every item in items {
-      holders(cards, item) == holders(earlier, item) + Int(card.has(some(item)))
-    }
   }
 }
 
@@ -159,10 +156,6 @@ proof fn one_card_adds<Item: Exact>(
     earlier = others[..others.size - 1]
     one_card_adds(card, earlier, items, limit)
     overlap_by_item(card, other, items)
-    prove every item in items {
-      shared_uses(card, others, item)
-        == shared_uses(card, earlier, item) + Int(card.has(some(item)) and other.has(some(item)))
-    }
   }
 }
 
@@ -174,13 +167,5 @@ proof fn overlap_by_item<Item: Exact>(first: [Item?], second: [Item?], items: [I
   if second.size > 0 {
     earlier = second[..second.size - 1]
     overlap_by_item(first, earlier, items)
-    if second[second.size - 1] is some(last) and items.find(last) is some(at) {
-      count_differs_at(
-        items,
-        at,
-        item => first.has(some(item)) and second.has(some(item)),
-        item => first.has(some(item)) and earlier.has(some(item)),
-      )
-    }
   }
 }

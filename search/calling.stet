@@ -35,14 +35,8 @@ pub fn find_calls(
   claim if result is :gave_up { stretch.earliest > 1 or max_attempts == 0 }
 
   var short_lines = numbers(lines.size).filter(at => lines[at].items.size <= stretch.latest)
-  prove every i, line in lines {
-    if line.items.size <= stretch.latest { short_lines.has(i) }
-  }
 
   rng.shuffle(edit short_lines)
-  prove every i, line in lines {
-    if line.items.size <= stretch.latest { short_lines.has(i) }
-  }
 
   var waiting = Deque<Size>(), attempts_left = max_attempts
   for done, at in short_lines {

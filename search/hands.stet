@@ -19,8 +19,6 @@ pub fn count_possible_hands(item_count: Size, hand_size: Size) -> Int? {
 
   var count = 1
   for taken in 0..hand_size {
-    invariant count == count_layouts(item_count, taken)
-
     proof one_more_square(item_count, taken)
     count = try count.checked_mul(item_count - taken)
   }
@@ -123,8 +121,6 @@ fn choose_bases(
   later_items = numbers(item_count).split_off(1)
   var bases = Set.of([numbers(hand_size)])
   for _ in 0..max_draws {
-    invariant every base in bases { is_hand(base, item_count, hand_size) }
-
     if bases.size >= count { break }
     _ = bases.add([Size(0)] + rng.sample(later_items, hand_size - 1))
   }
@@ -150,8 +146,6 @@ fn nth_arrangement(take items: List<Size>, size: Size, position: Size) -> List<S
   for done in 0..size {
     invariant items.size >= size - done and picked.size == done
     invariant items.all_distinct(item => item) and picked.all_distinct(item => item)
-    invariant every item in items { (old items).has(item) and not picked.has(item) }
-    invariant every item in picked { (old items).has(item) }
 
     digit = digits % items.size
     digits /= items.size

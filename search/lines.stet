@@ -18,14 +18,10 @@ pub fn lines_of<Item: Key + Copy + Owned>(deck: Deck<Item>) -> List<Line> {
   number_of = numbering(deck.items)
   var lines = List<Line>()
   for position, card in deck.cards {
-    // Without these, the proof is slow, and each program that uses the package repeats it.
+    // These invariants keep the proof quick, since a user's release may repeat it.
     invariant every line in lines { is_line(line, deck.items.size) and is_line_of(line, deck) }
-    invariant every done in 0..position {
-      every pattern in deck.patterns { has_line(lines, deck, done, pattern) }
-    }
 
     for at, pattern in deck.patterns {
-      // The same, and this card's lines so far.
       invariant every line in lines { is_line(line, deck.items.size) and is_line_of(line, deck) }
       invariant every done in 0..position {
         every each in deck.patterns { has_line(lines, deck, done, each) }
@@ -130,7 +126,6 @@ pub proof fn winner_has_usable_line<Item: Key + Copy + Owned>(
 
   called = round.calls[..round.winning_turn]
   prove has_won(deck.cards[round.winner], deck.patterns, called)
-  prove any line in lines { is_complete(line, deck.items, called) }
   prove every line in lines {
     if is_complete(line, deck.items, called) { line.card == round.winner }
   } by {

@@ -35,7 +35,6 @@ pub fn choose_safe_calls(
 
   var dropped = List<Size>()
   for _ in 0..max_exchanges {
-    invariant choice.traps == old traps and choice.is_called.size == item_count
     invariant every item in candidates { choice.can_call(item) }
 
     if choice.call_count >= needed { break }
@@ -51,8 +50,6 @@ pub fn choose_safe_calls(
 
   prove every trap in choice.traps {
     any item in trap { not choice.is_called[item] }
-  } by {
-    prove count_uncalled(trap, choice.is_called) >= 1
   }
 
   candidates.filter(item => choice.is_called[item])
@@ -157,12 +154,10 @@ fn Choice.make_safe(edit self, item: Size, edit rng: Rng) -> List<Size> {
 
   var dropped = List<Size>()
   for done, trap in copy @traps_with[item] {
-    invariant @has_traps_of(old self) and not @is_called[item]
     invariant every safe in @traps_with[item][..done] { @uncalled[safe] > 1 }
 
     if @uncalled[trap] > 1 { continue }
     proof only_one_uncalled(@traps[trap], @is_called, item)
-    prove @traps[trap][0] != item or @traps[trap][1] != item
     other = rng.choice(@traps[trap].filter(each => each != item))
       else panic("the item is a trap by itself")
     @drop_call(other)
@@ -177,10 +172,7 @@ fn last_uncalled(trap: [Size], is_called: [Bool]) -> Size {
   claim trap.has(result) and every item in trap { is_called[item] == (item != result) }
 
   for item in trap {
-    if not is_called[item] {
-      proof only_one_uncalled(trap, is_called, item)
-      return item
-    }
+    if not is_called[item] { return item }
   }
 
   never

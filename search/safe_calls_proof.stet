@@ -38,15 +38,6 @@ proof fn calling_counts(traps: [List<Size>], is_called: [Bool], item: Size) {
   claim every trap in traps {
     count_uncalled(trap, is_called.with_item_at(item, true))
       == count_uncalled(trap, is_called) - Int(trap.has(item))
-  } by {
-    if trap.find(item) is some(at) {
-      count_differs_at(
-        trap,
-        at,
-        each => is_called.with_item_at(item, true).get(each) == false,
-        each => is_called.get(each) == false,
-      )
-    }
   }
 }
 
@@ -63,15 +54,6 @@ proof fn recounting(
     count_nearly_complete(holders, uncalled.with_item_at(trap, count))
       == count_nearly_complete(holders, uncalled)
         + if traps[trap].has(item) { Int(count == 1) - Int(uncalled[trap] == 1) } else { 0 }
-  } by {
-    if holders.find(trap) is some(at) {
-      count_differs_at(
-        holders,
-        at,
-        each => uncalled.with_item_at(trap, count).get(each) == 1,
-        each => uncalled.get(each) == 1,
-      )
-    }
   }
 }
 

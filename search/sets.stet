@@ -7,8 +7,6 @@ pub fn index_of(sets: [List<Size>], item_count: Size) -> List<List<Size>> {
 
   var holders = List.filled(item_count, List<Size>())
   for position, set in sets {
-    invariant holders.size == item_count and is_index_of(holders, sets[..position])
-
     spec before = holders
     for done, item in set {
       invariant holders.size == item_count and every each, positions in holders {

@@ -29,9 +29,6 @@ pub fn overlap_floor(item_count: Size, hand_size: Size, hand_count: Size) -> Int
   uses = total_uses / item_count
   sharing = i128(uses) * (total_uses + total_uses % item_count - item_count)
   pairs = i128(hand_count) * (hand_count - 1)
-  prove uses <= hand_count and 0 <= sharing <= uses * total_uses
-  prove if uses == hand_count { hand_size == item_count and total_uses % item_count == 0 }
-  prove sharing <= hand_size * pairs
   Int((sharing + pairs - 1) / pairs)
 }
 
@@ -50,7 +47,6 @@ pub fn lower_overlap(
 
   var market = Market(hands, item_count)
   for limit in reverse goal..market.largest_overlap() {
-    invariant market.holders.size == item_count and have_same_sizes(market.hands, old hands)
     invariant have_same_sizes(hands, old hands)
       and every hand in hands { is_set_of(hand, item_count) }
 
@@ -85,8 +81,6 @@ fn Market.trader(self, hand: Size) -> Trader {
 
   var shared = List.filled(@hands.size, 0)
   for done, item in @hands[hand] {
-    invariant shared.size == @hands.size and every count in shared { 0 <= count <= done }
-
     for at, holder in @holders[item] {
       invariant shared.size == @hands.size and every other, count in shared {
         0 <= count <= done + Int(@holders[item][..at].has(other))
@@ -173,8 +167,6 @@ fn Market.swap_items(edit self, first: Size, given: Size, second: Size, taken: S
   substitute(edit @hands[second], taken, given)
   substitute(edit @holders[given], first, second)
   substitute(edit @holders[taken], second, first)
-  prove every hand in @hands { is_set_of(hand, @holders.size) }
-  prove every positions in @holders { is_set_of(positions, @hands.size) }
 }
 
 fn Market.best_offer(
@@ -202,9 +194,7 @@ fn Market.cost_of_giving(self, item: Size, giver: Trader, receiver: Trader, limi
 
   proof pigeonhole_in_range(@holders[item], holder => holder, 0, @hands.size)
   var cost = 0
-  for done, holder in @holders[item] {
-    invariant -done <= cost <= done
-
+  for holder in @holders[item] {
     if holder != giver.hand {
       cost += Int(receiver.shared[holder] >= limit) - Int(giver.shared[holder] > limit)
     }
@@ -219,7 +209,6 @@ fn Market.shift_sharing(self, item: Size, edit giver: Trader, edit receiver: Tra
   claim giver.has_shifted(old giver) and receiver.has_shifted(old receiver)
 
   for done, holder in @holders[item] {
-    invariant giver.has_shifted(old giver) and receiver.has_shifted(old receiver)
     invariant every later in @holders[item][done..] {
       giver.shared[later] == (old giver).shared[later]
         and receiver.shared[later] == (old receiver).shared[later]
