@@ -11,7 +11,7 @@
 2. No two cards share more items than the overlap limit.
 3. No item is on two more cards than another.
 4. In a planned round, exactly one card wins first, on a turn in the stretch that I asked for.
-5. If a search finds nothing, I'm told so. I'm never handed cards or calls that break these rules.
+5. If a search finds nothing, I'm told so, and what I'm told is true. Good input isn't refused. I'm never handed cards or calls that break these rules.
 6. A claim is accepted exactly when the called items complete a winning pattern on that card.
 7. A card's finishing turn is the first turn on which its claim would be accepted.
 

@@ -173,8 +173,8 @@ pub PlanError is Shown {
 }
 
 // Plans a calling order in which exactly one card wins first, on a turn from `earliest` to
-// `latest`. The first call is turn 1. Chance picks the winner, so each call of `plan` gives a new
-// round for the same cards.
+// `latest`. The first call is turn 1. Chance picks the winner from the cards that can win alone,
+// which may not be all of them, so each call of `plan` gives a new round for the same cards.
 //
 // `impossible` means that there's no such order. `not_found` means that there may be one, which an
 // earlier stretch or more attempts could find.
