@@ -82,7 +82,7 @@ pub fn deal<Item: Key + Copy + Owned>(
     }
   }
 
-  // Every failure tells the truth. So with good input and no overlap limit, there's always a deal.
+  // Every failure tells the truth. So with good input and no overlap limit, a deal never fails.
   claim if fails SetupError(problem) { game_deck.is_setup_fault(problem, items, grid, patterns) }
   claim if fails DealError.no_cards { card_count < 1 }
   claim if fails DealError.too_many_cards(most) {
