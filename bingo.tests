@@ -64,6 +64,11 @@ test "cards share nothing if there are items enough" {
   expect deal_balls(72, classic(), 1, max_overlap: -1) fails DealError.overlap_impossible(0)
 }
 
+// From most deals of this size, the best trade only leads to one that the next best undoes.
+test "a few cards meet a tight limit" {
+  expect deal_balls(10, Grid(2, 3), 4, seed: each(1..=5), max_overlap: 3).overlap == 3
+}
+
 // Eleven items make only 17 triples that share at most one, though the floor doesn't show it.
 test "a search that can't meet the limit says how near it came" {
   expect deal_balls(11, Grid(1, 3), 18, max_overlap: 1) fails DealError.overlap_not_reached(2)
