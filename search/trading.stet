@@ -8,9 +8,6 @@ import ../game/sharing { least_sharing }
 import ./hands { Hand, numbers }
 import ./sets { index_of, is_hand, is_index_of, is_set_of }
 
-// A trade that makes things worse is made this often, so that the search can leave a dead end.
-const setback_chance = 0.001
-
 // Returns an overlap that some two hands of any deal must reach. An item that's in n hands is
 // shared by n(n - 1) ordered pairs of them. That adds up to the least if the items are used evenly,
 // and some pair has at least the average.
@@ -133,21 +130,30 @@ fn Market.reach(edit self, limit: Int, max_trades: Size, edit rng: Rng) -> Bool 
   true
 }
 
-// Each side gives the item that helps most. The trade is usually undone if it does harm overall.
+// Each side gives the item that helps most, and the trade is undone if it does harm overall.
+//
+// Those trades can go round in circles, so now and then one is made blind, of any two items and
+// whatever it costs. That's rarer with more hands, whose progress takes longer to win back.
 fn Market.try_trade(edit self, edit first: Trader, edit second: Trader, limit: Int, edit rng: Rng) {
   proved require @has_trader(first, 0) and @has_trader(second, 0)
   claim first.hand == old first.hand and second.hand == old second.hand
   claim @holders.size == old @holders.size and have_same_sizes(@hands, old @hands)
 
-  first_only = @hands[first.hand].filter(item => not @hands[second.hand].has(item))
-  second_only = @hands[second.hand].filter(item => not @hands[first.hand].has(item))
+  var first_only = @hands[first.hand].filter(item => not @hands[second.hand].has(item))
+  var second_only = @hands[second.hand].filter(item => not @hands[first.hand].has(item))
   if first_only.is_empty() { return }
 
   proof differ_both_ways(@hands[first.hand], @hands[second.hand])
+  is_blind = rng.chance(1.0 / F64(@hands.size).powi(2))
+  if is_blind {
+    first_only = rng.sample(first_only, 1)
+    second_only = rng.sample(second_only, 1)
+  }
+
   given = @best_offer(first_only, first, second, limit, edit rng)
   @shift_sharing(given.item, edit first, edit second)
   taken = @best_offer(second_only, second, first, limit, edit rng)
-  if given.cost + taken.cost > 0 and not rng.chance(setback_chance) {
+  if given.cost + taken.cost > 0 and not is_blind {
     @shift_sharing(given.item, edit second, edit first)
     return
   }

@@ -76,11 +76,11 @@ test "a card's share of the wins is its share of the patterns that can win alone
   lone_patterns = count_lone_patterns(deck)
   expect lone_patterns.has(0) and lone_patterns.any(count => count >= 3)
 
-  // Each of those patterns should win about 40 times. This allows four standard deviations.
-  rounds = plan_many(deck, 1, 15, 40 * lone_patterns.sum())
+  // Each of those patterns should win about 100 times. This allows four standard deviations.
+  rounds = plan_many(deck, 1, 15, 100 * lone_patterns.sum())
   for card, count in lone_patterns {
     wins = rounds.count(round => round.winner == card)
-    expect (wins - 40 * count).abs() <= 4 * (40 * count).isqrt()
+    expect (wins - 100 * count).abs() <= 4 * (100 * count).isqrt()
   }
 }
 

@@ -27,7 +27,12 @@ fn Table.with_item(self, group: Int, limit: Int) -> Table? {
 
 // Items are alike, so each takes a group that comes no earlier in the list than the last one's.
 fn Table.can_fill(self, items_left: Int, groups: [Int], limit: Int) -> Bool {
-  if items_left == 0 { return @room.all(squares => squares == 0) }
+  for card, squares in @room {
+    is_offered = groups.any(group => has_card(group, card))
+    if squares > if is_offered { items_left } else { 0 } { return false }
+  }
+
+  if items_left == 0 { return true }
   for at, group in groups {
     next = @with_item(group, limit) else continue
     if next.can_fill(items_left - 1, groups[at..], limit) { return true }
@@ -41,6 +46,7 @@ fn least_overlap(item_count: Size, card_size: Size, card_count: Size) -> Int {
   even_groups = List<Int>
     .filled_by(1 << card_count, group => group)
     .filter(group => uses <= Int(u64(group).count_ones()) <= uses + 1)
+    .reversed()
 
   empty = Table { room: List.filled(card_count, Int(card_size)), groups: [] }
   var limit = 0
@@ -58,6 +64,10 @@ test "a few cards share as few items as any even deal does" {
   grid = Grid(1, card_size)
   for seed in 1..=3 {
     var rng = random.new(seed)
-    expect bingo.deal(items, grid, grid.lines(), card_count, edit rng).overlap == least
+    expect bingo.deal(items, grid, grid.lines(), card_count, edit rng, least).overlap == least
+
+    // A short search for less checks the model too.
+    deck = bingo.deal(items, grid, grid.lines(), card_count, edit rng, max_trades: 100)
+    expect deck.overlap >= least
   }
 }
