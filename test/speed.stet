@@ -1,41 +1,50 @@
-// Checks that no call is slow just because its input is large in one way. Each case takes a second
-// or less, and is allowed ten.
+// Checks that no call is slow just because a game is large in one way, whether its search succeeds
+// or gives up. Each game takes up to about three seconds, and is allowed twenty.
 
-import bingo { Deck, Grid, Pattern }
-import random
+import bingo { Grid, Pattern, Place }
+import random { Rng }
 import tasks
 
-fn deal(item_count: Size, grid: Grid, patterns: [Pattern], card_count: Int) -> Deck<Int> {
-  var rng = random.new(1)
-  items = List<Int>.filled_by(item_count, item => item)
-  bingo.deal(items, grid, patterns, card_count, edit rng, max_trades: 2000)
+table Game      | item_count: Size | side: Size | card_count: Size | extra_patterns: Size {
+  many_items    | 200_000          | 5          | 5                | 0
+  many_squares  | 9800             | 70         | 5                | 0
+  many_cards    | 75               | 5          | 500              | 0
+  many_patterns | 75               | 5          | 5                | 1000
 }
 
-fn give_up_planning(deck: Deck<Int>, turn: Int) {
-  var rng = random.new(1)
-  _ = bingo.plan(deck, turn, turn, edit rng) catch :not_found { return }
-  panic("the win was held off until turn {turn}")
-}
-
-type Case = many_squares | many_items
-
-fn run(case: Case) {
-  classic = Grid(5, 5, free: [(2, 2)])
-  wall = Grid(100, 100)
-  match case {
-    :many_squares => _ = deal(20_000, wall, wall.lines(), 5)
-    :many_items => give_up_planning(deal(100_000, classic, classic.lines(), 5), 99_990)
+// Returns the usual lines, and some random patterns of the same length.
+fn patterns_of(game: Game, grid: Grid, edit rng: Rng) -> List<Pattern> {
+  places = List<Place>.filled_by(grid.is_free.size, at => (at / game.side, at % game.side))
+  var patterns = grid.lines()
+  for at in 0..game.extra_patterns {
+    patterns.push(grid.pattern("shape {at}", rng.sample(places, game.side)))
   }
+
+  patterns
+}
+
+fn play(game: Game) {
+  var rng = random.new(1)
+  grid = Grid(game.side, game.side)
+  items = List<Int>.filled_by(game.item_count, item => item)
+  patterns = patterns_of(game, grid, edit rng)
+  deck = bingo.deal(items, grid, patterns, game.card_count, edit rng, max_trades: 2000)
+
+  round = bingo.plan(deck, 1, items.size, edit rng)
+  for card in 0..game.card_count {
+    _ = deck.check_claim(card, round.calls[..round.winning_turn])
+  }
+
+  _ = bingo.plan(deck, items.size, items.size, edit rng) catch :not_found { return }
+  panic("the win was held off until the last call")
 }
 
 fn main() -> u8 {
+  limits = tasks.Limits { cpu: :total(20s) }
   var code: u8 = 0
-  for case in Case.all {
-    tasks.isolated(
-      limits: tasks.Limits { cpu: :total(10s) },
-      () => run(case),
-    ) catch tasks.StopReport(_) {
-      Log.line("stopped: {case.name}")
+  for game in Game.all {
+    tasks.isolated(limits: limits, () => play(game)) catch tasks.StopReport(_) {
+      Log.line("stopped: {game.name}")
       code = 1
     }
   }
