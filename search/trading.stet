@@ -139,8 +139,8 @@ fn Market.try_trade(edit self, edit first: Trader, edit second: Trader, limit: I
   claim first.hand == old first.hand and second.hand == old second.hand
   claim @holders.size == old @holders.size and have_same_sizes(@hands, old @hands)
 
-  var first_only = @hands[first.hand].filter(item => not @hands[second.hand].has(item))
-  var second_only = @hands[second.hand].filter(item => not @hands[first.hand].has(item))
+  var first_only = @items_to_offer(first.hand, second.hand)
+  var second_only = @items_to_offer(second.hand, first.hand)
   if first_only.is_empty() { return }
 
   proof differ_both_ways(@hands[first.hand], @hands[second.hand])
@@ -160,6 +160,15 @@ fn Market.try_trade(edit self, edit first: Trader, edit second: Trader, limit: I
 
   @shift_sharing(taken.item, edit second, edit first)
   @swap_items(first.hand, given.item, second.hand, taken.item)
+}
+
+// Returns the items of one hand that the other lacks. To search the other hand for each would take
+// the square of a hand's size.
+fn Market.items_to_offer(self, hand: Size, other: Size) -> List<Size> {
+  proved require hand < @hands.size and other < @hands.size
+  claim result == @hands[hand].filter(item => not @hands[other].has(item))
+
+  @hands[hand].filter(item => not @holders[item].has(other))
 }
 
 fn Market.swap_items(edit self, first: Size, given: Size, second: Size, taken: Size) {
