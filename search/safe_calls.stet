@@ -33,19 +33,22 @@ pub fn choose_safe_calls(
   rng.shuffle(edit candidates)
   choice.fill(candidates, wanted)
 
-  var dropped = List<Size>()
+  // An exchange looks only at the items that are held back, which may be few of a long list.
+  var held_back = candidates.filter(item => not choice.is_called[item]), dropped = List<Size>()
   for _ in 0..max_exchanges {
-    invariant every item in candidates { choice.can_call(item) }
+    invariant every item in held_back { choice.can_call(item) and not choice.is_called[item] }
 
     if choice.call_count >= needed { break }
 
     // Calling an item that was just dropped would only undo the last exchange.
-    rng.shuffle(edit candidates)
-    held_back = candidates.filter(item => not choice.is_called[item] and not dropped.has(item))
-    safest = held_back.min_by(item => choice.danger[item]) else break
+    rng.shuffle(edit held_back)
+    safest =
+      held_back.filter(item => not dropped.has(item)).min_by(item => choice.danger[item]) else break
     dropped = choice.make_safe(safest, edit rng)
     choice.call(safest)
-    choice.fill(candidates, wanted)
+    held_back.extend(dropped)
+    choice.fill(held_back, wanted)
+    held_back.retain(item => not choice.is_called[item])
   }
 
   prove every trap in choice.traps {
@@ -151,6 +154,7 @@ fn Choice.drop_call(edit self, item: Size) {
 fn Choice.make_safe(edit self, item: Size, edit rng: Rng) -> List<Size> {
   proved require @can_call(item) and not @is_called[item]
   claim @has_traps_of(old self) and not @is_called[item] and @danger[item] == 0
+  claim every other in result { @can_call(other) }
 
   var dropped = List<Size>()
   for done, trap in copy @traps_with[item] {
