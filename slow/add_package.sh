@@ -27,7 +27,8 @@ fn play<Item: Key + Copy + Owned>(items: List<Item>) {
   cards = bingo.deal(items, grid, grid.lines(), card_count: 2, edit rng).cards
   deck = Deck.of(items, grid, grid.lines(), cards)
   round = bingo.plan(deck, earliest: 2, latest: 3, edit rng)
-  Console.print(deck.check_claim(round.winner, round.calls)?.name else "no win")
+  won_by = deck.check_claim(round.winner, round.calls)
+  Console.print(if won_by == grid.lines()[0] { won_by?.name else "no win" } else { "another line" })
 }
 
 fn main() {
