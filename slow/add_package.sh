@@ -21,6 +21,11 @@ import random
 type Color = red | green | blue
 data Picture { id: u8, tags: List<Text> }
 
+// Whatever the package returns can be compared, and kept in a Set.
+fn check_is_value<T: Key + Copy + Owned>(value: T) {
+  if not Set.of([value]).has(value) { panic("a value differs from its copy") }
+}
+
 fn play<Item: Key + Copy + Owned>(items: List<Item>) {
   var rng = random.new(1)
   grid = Grid(1, 2)
@@ -28,6 +33,7 @@ fn play<Item: Key + Copy + Owned>(items: List<Item>) {
   deck = Deck.of(items, grid, grid.lines(), cards)
   round = bingo.plan(deck, earliest: 2, latest: 3, edit rng)
   won_by = deck.check_claim(round.winner, round.calls)
+  check_is_value((grid, won_by, deck, round))
   Console.print(if won_by == grid.lines()[0] { won_by?.name else "no win" } else { "another line" })
 }
 
