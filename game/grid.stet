@@ -21,6 +21,9 @@ pub type Pattern {
 }
   claim @squares.all_distinct(square => square)
 
+// Without this, its private fields would keep other packages from comparing a pattern or a deck.
+Pattern is Equal
+
 pub type GridError = bad_size | outside_grid(Place) | all_free
 
 pub GridError is Shown {
