@@ -20,6 +20,7 @@ pub type Pattern {
   columns: Size,
 }
   claim @squares.all_distinct(square => square)
+  claim every square in @squares { square < @rows * @columns }
 
 // Without this, its private fields would keep other packages from comparing a pattern or a deck.
 Pattern is Equal
@@ -43,7 +44,11 @@ pub fn Grid.new(rows: Int, columns: Int, free: [Place] = []) -> Grid fails GridE
     every square, is_free in result.is_free { is_free == lists_square(free, square, columns) }
   }
 
-  // A refusal names a real fault.
+  // Bad input is refused, and a refusal names a real fault.
+  claim if succeeds {
+    result.is_free.has(false) and every place in free { is_inside(place, rows, columns) }
+  }
+
   claim if fails :bad_size { rows < 1 or columns < 1 or rows * columns > 1 << 56 }
   claim if fails :outside_grid(place) { free.has(place) and not is_inside(place, rows, columns) }
   claim if fails :all_free {
@@ -71,6 +76,8 @@ pub fn Grid.square_at(self, place: Place) -> Size fails GridError {
     result == place.0 * @columns + place.1 and result < @is_free.size
   }
 
+  claim if fails problem { problem == :outside_grid(place) }
+
   (row, column) = place
   if not (0 <= row < @rows and 0 <= column < @columns) { fail :outside_grid(place) }
   row * @columns + column
@@ -79,11 +86,15 @@ pub fn Grid.square_at(self, place: Place) -> Size fails GridError {
 // Returns a pattern of your own.
 pub fn Grid.pattern(self, name: Str, places: [Place]) -> Pattern fails GridError {
   claim succeeds == every place in places { is_inside(place, @rows, @columns) }
-  claim if succeeds { @fits(result) }
+  claim if succeeds { @fits(result) and result.name == name }
   claim if succeeds {
     every square: Size {
       result.squares.has(square) == lists_square(places, square, @columns)
     }
+  }
+
+  claim if fails problem {
+    problem is :outside_grid(place) and places.has(place) and not is_inside(place, @rows, @columns)
   }
 
   var squares = List<Size>()
@@ -131,6 +142,8 @@ pub fn Grid.full_card(self) -> Pattern {
 
 // Says whether a pattern was made for a grid of this size.
 pub fn Grid.fits(self, pattern: Pattern) -> Bool {
+  claim result == (pattern.rows == @rows and pattern.columns == @columns)
+
   pattern.rows == @rows
     and pattern.columns == @columns
     and pattern.squares.all(square => square < @is_free.size)
@@ -144,6 +157,8 @@ fn Grid.line(self, name: Str, first: Size, step: Size, length: Size) -> Pattern 
 }
 
 fn Grid.pattern_of(self, name: Str, take squares: List<Size>) -> Pattern {
+  proved require every square in squares { square < @is_free.size }
+
   squares.sort()
   squares.dedup()
   Pattern { name, squares, rows: @rows, columns: @columns }
