@@ -105,17 +105,40 @@ pub fn Grid.pattern(self, name: Str, places: [Place]) -> Pattern fails GridError
 // Returns each row, each column and, if the grid is square, both diagonals. A grid that's a single
 // row or column has just that line, or else any one call would win.
 pub fn Grid.lines(self) -> List<Pattern> {
+  spec row_count = if @columns > 1 or @rows == 1 { @rows } else { 0 }
+  spec column_count = if @rows > 1 { @columns } else { 0 }
+  spec has_diagonals = @rows == @columns and @rows > 1
+
   claim result.size > 0 and every line in result { @fits(line) }
+  claim result.size == row_count + column_count + if has_diagonals { 2 } else { 0 }
+  claim every row in 0..row_count { @is_line(result[row], (row, 0), (0, 1), @columns) }
+  claim every column in 0..column_count {
+    @is_line(result[row_count + column], (0, column), (1, 0), @rows)
+  }
+
+  claim if has_diagonals {
+    @is_line(result[result.size - 2], (0, 0), (1, 1), @rows)
+      and @is_line(result[result.size - 1], (0, @columns - 1), (1, -1), @rows)
+  }
 
   var lines = List<Pattern>()
   if @columns > 1 or @rows == 1 {
     for row in 0..@rows {
+      invariant lines.size == row
+        and every done, line in lines { @is_line(line, (done, 0), (0, 1), @columns) }
+
       lines.push(@line("row {row + 1}", row * @columns, 1, @columns))
     }
   }
 
   if @rows > 1 {
     for column in 0..@columns {
+      invariant lines.size == row_count + column
+      invariant every row in 0..row_count { @is_line(lines[row], (row, 0), (0, 1), @columns) }
+      invariant every done in 0..column {
+        @is_line(lines[row_count + done], (0, done), (1, 0), @rows)
+      }
+
       lines.push(@line("column {column + 1}", column, @columns, @rows))
     }
   }
@@ -130,12 +153,19 @@ pub fn Grid.lines(self) -> List<Pattern> {
 
 pub fn Grid.corners(self) -> Pattern {
   claim @fits(result)
+  claim every square: Size {
+    result.squares.has(square) == lists_square(
+      [(0, 0), (0, @columns - 1), (@rows - 1, 0), (@rows - 1, @columns - 1)],
+      square,
+      @columns,
+    )
+  }
 
   @pattern_of("corners", [0, @columns - 1, @is_free.size - @columns, @is_free.size - 1])
 }
 
 pub fn Grid.full_card(self) -> Pattern {
-  claim @fits(result)
+  claim @fits(result) and every square in 0..@is_free.size { result.squares.has(square) }
 
   @line("full card", 0, 1, @is_free.size)
 }
@@ -152,16 +182,34 @@ pub fn Grid.fits(self, pattern: Pattern) -> Bool {
 fn Grid.line(self, name: Str, first: Size, step: Size, length: Size) -> Pattern {
   require length >= 1 and first + (length - 1) * step < @is_free.size
   claim @fits(result)
+  claim every square: Size {
+    result.squares.has(square) == any i in 0..length { square == first + i * step }
+  }
 
-  @pattern_of(name, List<Size>.filled_by(length, i => first + i * step))
+  squares = List<Size>.filled_by(length, i => first + i * step)
+  prove every square in squares {
+    any i in 0..length { square == first + i * step }
+  }
+
+  @pattern_of(name, squares)
 }
 
 fn Grid.pattern_of(self, name: Str, take squares: List<Size>) -> Pattern {
   proved require every square in squares { square < @is_free.size }
+  claim every square: Size { result.squares.has(square) == (old squares).has(square) }
 
   squares.sort()
   squares.dedup()
   Pattern { name, squares, rows: @rows, columns: @columns }
+}
+
+// The pattern has just the `length` places that begin at `start`, and are each a `step` further on.
+spec fn Grid.is_line(self, pattern: Pattern, start: Place, step: Place, length: Int) -> Bool {
+  every square: Size {
+    pattern.squares.has(square) == any i in 0..length {
+      square == (start.0 + i * step.0) * @columns + start.1 + i * step.1
+    }
+  }
 }
 
 spec fn is_inside(place: Place, rows: Int, columns: Int) -> Bool {
