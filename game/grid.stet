@@ -133,8 +133,6 @@ pub fn Grid.lines(self) -> List<Pattern> {
 
   if @rows > 1 {
     for column in 0..@columns {
-      invariant lines.size == row_count + column
-      invariant every row in 0..row_count { @is_line(lines[row], (row, 0), (0, 1), @columns) }
       invariant every done in 0..column {
         @is_line(lines[row_count + done], (0, done), (1, 0), @rows)
       }
@@ -186,12 +184,7 @@ fn Grid.line(self, name: Str, first: Size, step: Size, length: Size) -> Pattern 
     result.squares.has(square) == any i in 0..length { square == first + i * step }
   }
 
-  squares = List<Size>.filled_by(length, i => first + i * step)
-  prove every square in squares {
-    any i in 0..length { square == first + i * step }
-  }
-
-  @pattern_of(name, squares)
+  @pattern_of(name, List<Size>.filled_by(length, i => first + i * step))
 }
 
 fn Grid.pattern_of(self, name: Str, take squares: List<Size>) -> Pattern {
