@@ -91,6 +91,26 @@ test "if only one card can win alone, it wins every round" {
   expect plan_many(deck, 1, 8, 100).all(round => lone_patterns[round.winner] > 0)
 }
 
+test "with nine items on nine squares, most of 30 cards never win" {
+  var rng = random.new(each(1..=5))
+  items = List<Int>.filled_by(9, item => item)
+  deck = bingo.deal(items, Grid(3, 3), Grid(3, 3).lines(), card_count: 30, edit rng)
+  expect 15 < count_lone_patterns(deck).count(count => count == 0) < 30
+}
+
+test "in about one deal in six of the most crowded kind, nobody can win alone" {
+  var rng = random.new(1), hopeless = 0
+  for seed in 0..100 {
+    deck = crowded_deck(8, 30, seed)
+    if count_lone_patterns(deck).sum() == 0 {
+      expect bingo.plan(deck, 1, 8, edit rng) fails :impossible
+      hopeless += 1
+    }
+  }
+
+  expect 10 <= hopeless <= 25
+}
+
 // The second card gets the item that the first left in the bag.
 test "an item that's left over from one card may be on any square of the next" {
   var rng = random.new(1), is_first = List<Bool>()
