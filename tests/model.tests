@@ -41,6 +41,17 @@ fn Game.deal(self, card_count: Int, max_overlap: Int?, edit rng: Rng) -> Deck<Te
   bingo.deal(@words, grid, patterns, card_count, edit rng, max_overlap, max_trades: 50)
 }
 
+// Returns a deck of the same game whose cards are left to chance, as a user's own might be.
+fn scrambled(deck: Deck<Text>, edit rng: Rng) -> Deck<Text> {
+  var cards = Set<Card<Text>>()
+  for card in deck.cards {
+    var words = rng.sample(deck.items, deck.grid.items_per_card())
+    _ = cards.add(card.map(square => if square is none { none } else { words.pop() }))
+  }
+
+  Deck.of(deck.items, deck.grid, deck.patterns, cards.keys())
+}
+
 // Deals up to `most_cards`, or as many as there are.
 fn Game.some_deck(self, most_cards: Int, edit rng: Rng) -> Deck<Text> {
   card_count = rng.between(1, min(most_cards, @count_layouts()))
@@ -167,4 +178,16 @@ test "in a small game, each card that can win alone in the stretch does in some 
   }
 
   expect have_won == can_win
+}
+
+test "a card is listed exactly when no calling order makes it the only first winner" (seed: Int) {
+  var rng = random.new(seed)
+  game = random_game(5, edit rng)
+  dealt = game.some_deck(6, edit rng)
+  for deck in [scrambled(dealt, edit rng), dealt] {
+    wins = game.sole_wins(deck.cards)
+    cards = List<Size>.filled_by(deck.cards.size, card => card)
+    expect deck.cards_that_cannot_win()
+      == cards.filter(card => not wins.any(win => win.card == card))
+  }
 }
