@@ -18,11 +18,12 @@ import ./game/round as game_round {
   calls_each_item_once, has_one_first_winner, has_true_finishing_turns,
 }
 import ./game/sharing { floor_is_forced, must_share }
+import ./search/arranging { Shape, arrange }
 import ./search/calling { Stretch, find_calls }
 import ./search/lines { lines_of, winner_has_usable_line }
 import ./search/sets { is_hand }
 import ./search/trading { lower_overlap, overlap_floor }
-import ./search/hands { Hand, count_possible_hands, even_hands }
+import ./search/hands { Hand, count_possible_hands, even_hands, numbers }
 
 pub type Grid = game_grid.Grid
 pub type Place = game_grid.Place
@@ -58,7 +59,8 @@ pub DealError is Shown {
 // `max_overlap` items. If there's no such limit, they share as few as the search can manage.
 //
 // The search lowers the overlap by one at a time, and tries up to `max_trades` trades of items
-// between cards for each step.
+// between cards for each step. If some cards then can't win alone, it moves items within the cards
+// to give a chance to as many as it can. `Deck.cards_that_cannot_win` lists any that are left.
 pub fn deal<Item: Key + Copy + Owned>(
   items: [Item],
   grid: Grid,
@@ -122,14 +124,50 @@ pub fn deal<Item: Key + Copy + Owned>(
 
   var hands = even_hands(items.size, hand_size, card_count, edit rng)
   hands = lower_overlap(hands, items.size, goal, max_trades, edit rng)
-  cards = hands.map(hand => lay_out(hand, items, grid))
-  deck = Deck.of(items, grid, patterns, cards) catch e { panic("the dealer broke a rule: {e}") }
-  if deck.cards.size != card_count or not is_balanced(deck) { panic("the deal is uneven") }
+  deck = checked_deck(hands, items, grid, patterns, card_count)
   if max_overlap is some(limit) and deck.overlap > limit {
     fail DealError.overlap_not_reached(deck.overlap)
   }
 
+  give_chances(deck, hands, rng)
+}
+
+fn checked_deck<Item: Key + Copy + Owned>(
+  hands: [Hand],
+  items: [Item],
+  grid: Grid,
+  patterns: [Pattern],
+  card_count: Int,
+) -> Deck<Item> {
+  cards = hands.map(hand => lay_out(hand, items, grid))
+  deck = Deck.of(items, grid, patterns, cards) catch e { panic("the dealer broke a rule: {e}") }
+  if deck.cards.size != card_count or not is_balanced(deck) { panic("the deal is uneven") }
   deck
+}
+
+// Returns the deck with items moved within its cards, if that lets more of them win alone.
+fn give_chances<Item: Key + Copy + Owned>(
+  take deck: Deck<Item>,
+  hands: [Hand],
+  rng: Rng,
+) -> Deck<Item> {
+  waiting = deck.cards_that_cannot_win()
+  if waiting.is_empty() { return deck }
+
+  // The caller's generator is left as it is, so what a seed deals next doesn't depend on this.
+  var spare_rng = copy rng
+  var own_rng = random.new(spare_rng.next())
+  arranged =
+    arrange(hands, shapes_of(deck.grid, deck.patterns), waiting, edit own_rng) else return deck
+  helped = checked_deck(arranged, deck.items, deck.grid, deck.patterns, deck.cards.size)
+  if helped.overlap != deck.overlap { panic("moving squares changed the overlap") }
+  helped
+}
+
+fn shapes_of(grid: Grid, patterns: [Pattern]) -> List<Shape> {
+  positions = numbers(grid.items_per_card())
+  card = lay_out(positions, positions, grid)
+  patterns.map(pattern => pattern.squares.filter_map(square => card[square]))
 }
 
 fn check_card_count(item_count: Size, hand_size: Size, card_count: Int) fails DealError {

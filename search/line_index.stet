@@ -17,11 +17,19 @@ pub fn LineIndex.new(lines: [Line]) -> LineIndex {
   index
 }
 
-fn LineIndex.add(edit self, line: Line) {
+pub fn LineIndex.add(edit self, line: Line) {
   proved require line.items.size > 0
 
   (first, last) = ends_of(line)
   @filed.get_or_insert(first, Map()).get_or_insert(last, []).push(line)
+}
+
+pub fn LineIndex.remove(edit self, line: Line) {
+  proved require line.items.size > 0
+
+  (first, last) = ends_of(line)
+  edit lines = @filed.get_or_insert(first, Map()).get_or_insert(last, [])
+  _ = lines.swap_remove(lines.find(line) else panic("only a filed line is removed"))
 }
 
 // Says whether no other card has a line within this one.

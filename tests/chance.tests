@@ -1,6 +1,6 @@
 // Deals and plans many times over, to see who wins, and that nothing gives a round away.
 
-import bingo { Deck, Grid, Round }
+import bingo { Card, Deck, Grid, Round }
 import random
 
 fn strips(item_count: Size, cards: List<List<Int?>>) -> Deck<Int> {
@@ -46,16 +46,20 @@ test "with nothing in the way, each turn of the stretch is as likely to win" {
   expect_equal_shares(rounds.map(round => round.winning_turn), kinds: 4)
 }
 
+// Returns cards that are left to chance, as a user's own might be. `deal` would rearrange them.
+fn random_deck(item_count: Size, grid: Grid, card_count: Int, seed: Int) -> Deck<Int> {
+  var rng = random.new(seed), cards = Set<Card<Int>>()
+  items = List<Int>.filled_by(item_count, item => item)
+  while cards.size < card_count {
+    var hand = rng.sample(items, grid.items_per_card())
+    _ = cards.add(grid.is_free.map(is_free => if is_free { none } else { hand.pop() }))
+  }
+
+  Deck.of(items, grid, grid.lines(), cards.keys())
+}
+
 fn crowded_deck(item_count: Size, card_count: Int, seed: Int) -> Deck<Int> {
-  var rng = random.new(seed)
-  grid = Grid(3, 3, free: [(1, 1)])
-  bingo.deal(
-    List<Int>.filled_by(item_count, item => item),
-    grid,
-    grid.lines(),
-    card_count,
-    edit rng,
-  )
+  random_deck(item_count, Grid(3, 3, free: [(1, 1)]), card_count, seed)
 }
 
 // Counts, for each card, the patterns whose items would win for it and for no other card.
@@ -85,20 +89,18 @@ test "a card's share of the wins is its share of the patterns that can win alone
 }
 
 test "if only one card can win alone, it wins every round" {
-  deck = crowded_deck(8, 25, seed: 1)
+  deck = crowded_deck(8, 25, seed: 3)
   lone_patterns = count_lone_patterns(deck)
   expect lone_patterns.count(count => count > 0) == 1
   expect plan_many(deck, 1, 8, 100).all(round => lone_patterns[round.winner] > 0)
 }
 
-test "with nine items on nine squares, most of 30 cards never win" {
-  var rng = random.new(each(1..=5))
-  items = List<Int>.filled_by(9, item => item)
-  deck = bingo.deal(items, Grid(3, 3), Grid(3, 3).lines(), card_count: 30, edit rng)
+test "with nine items on nine squares, most of 30 random cards never win" {
+  deck = random_deck(9, Grid(3, 3), card_count: 30, seed: each(1..=5))
   expect 15 < count_lone_patterns(deck).count(count => count == 0) < 30
 }
 
-test "in about one deal in six of the most crowded kind, nobody can win alone" {
+test "in about one random deck in six of the most crowded kind, nobody can win alone" {
   var rng = random.new(1), hopeless = 0
   for seed in 0..100 {
     deck = crowded_deck(8, 30, seed)

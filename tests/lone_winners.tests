@@ -1,6 +1,7 @@
 // Which cards can win alone.
 
 import bingo { Card, Deck, Grid, Pattern }
+import crc
 import random
 
 const letters: List<Text> = ["a", "b", "c", "d", "e", "f"]
@@ -52,4 +53,58 @@ test "cards with the same items are dealt for a full card, and all are listed" {
   expect bingo.plan(deck, 1, 24, edit rng) fails :impossible
   expect deal_balls(24, classic(), [classic().full_card()], 1, seed: 1).cards_that_cannot_win()
     == []
+}
+
+fn free_center() -> Grid { Grid(3, 3, free: [(1, 1)]) }
+
+fn deal_lines(count: Size, grid: Grid, card_count: Int, seed: Int) -> Deck<Int> {
+  deal_balls(count, grid, grid.lines(), card_count, seed)
+}
+
+test "with nine items on nine squares, all of 30 cards can win" {
+  expect deal_lines(9, Grid(3, 3), 30, seed: each(1..=100)).cards_that_cannot_win() == []
+}
+
+test "with nine items on nine squares, all of 30 cards do win" {
+  deck = deal_lines(9, Grid(3, 3), 30, seed: 1)
+  var rng = random.new(1), winners = Set<Int>()
+  for _ in 0..3000 { _ = winners.add(bingo.plan(deck, 1, 9, edit rng).winner) }
+  expect winners.size == 30
+}
+
+test "with a free center and a few items to spare, all can win at no cost in overlap" {
+  (item_count, card_count, overlap) = each((15, 30, 5), (12, 25, 6))
+  deck = deal_lines(item_count, free_center(), card_count, seed: each(1..=100))
+  expect deck.cards_that_cannot_win() == [] and deck.overlap <= overlap
+}
+
+test "with eight items on eight squares, a third or more of 30 cards can win" {
+  seed = each(1..=100)
+  deck = deal_lines(8, free_center(), 30, seed)
+  listed = deck.cards_that_cannot_win()
+  var rng = random.new(seed)
+  expect listed.size <= 20 and not listed.has(bingo.plan(deck, 1, 8, edit rng).winner)
+}
+
+// The checksum is of the cards that were dealt before `deal` looked at who can win.
+test "classic cards can all win as they are, so a seed gives the same ones as ever" {
+  deck = deal_lines(75, classic(), 30, seed: 1)
+  expect crc.crc32(0, "{deck.cards.map(card => card.filter_map(square => square))}") == 1072520953
+  expect deck.cards_that_cannot_win() == []
+}
+
+// Chance puts an item on a square of 3 or 4 of these cards, and gives two cards one square alike.
+test "rearranged cards still look shuffled" {
+  (item_count, grid) = each((9, Grid(3, 3)), (8, free_center()))
+  deck = deal_lines(item_count, grid, 30, seed: each(1..=10))
+  var squares_alike = 0
+  for square in 0..9 {
+    for item in deck.items {
+      count = deck.cards.count(card => card[square] == item)
+      expect count < 15
+      squares_alike += count * (count - 1) / 2
+    }
+  }
+
+  expect squares_alike <= 30 * 29 / 2 * 5 / 4
 }

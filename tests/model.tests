@@ -191,3 +191,29 @@ test "a card is listed exactly when no calling order makes it the only first win
       == cards.filter(card => not wins.any(win => win.card == card))
   }
 }
+
+// No arrangement matters to a full card, so with that pattern `deal` leaves the cards as they fell.
+test "giving cards a chance only moves items within a card, and only to help" (seed: Int) {
+  var rng = random.new(seed)
+  game = random_game(6, edit rng)
+  card_count = rng.between(1, min(8, game.count_layouts()))
+  limit = rng.choice([none, some(rng.below(7))]) else none
+  full_card =
+    List<Place>.filled_by(game.rows * game.columns, at => (at / game.columns, at % game.columns))
+
+  var plain_rng = copy rng
+  plain_game = Game { ..game, patterns: [full_card] }
+  plain = plain_game.deal(card_count, limit, edit plain_rng) catch DealError(problem) {
+    expect game.deal(card_count, limit, edit rng) fails DealError(same) and same == problem
+    return
+  }
+
+  deck = game.deal(card_count, limit, edit rng)
+  expect deck.cards.map(card => words_on(card)) == plain.cards.map(card => words_on(card))
+  expect deck.overlap == plain.overlap and rng.next() == plain_rng.next()
+
+  could_win = Set.of(game.sole_wins(plain.cards).map(win => win.card))
+  can_win = Set.of(game.sole_wins(deck.cards).map(win => win.card))
+  expect can_win.has_all(could_win)
+  expect (deck.cards == plain.cards) == (can_win == could_win)
+}
