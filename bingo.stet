@@ -13,12 +13,12 @@ import ./game/card as game_card
 import ./game/deck as game_deck
 import ./game/grid as game_grid
 import ./game/layouts { layouts_run_out, make_at_most }
-import ./game/overlap { overlap }
+import ./game/overlap { is_drawn_from, overlap }
 import ./game/round as game_round {
   calls_each_item_once, has_one_first_winner, has_true_finishing_turns,
 }
 import ./game/sharing { floor_is_forced, must_share }
-import ./search/arranging { Shape, arrange }
+import ./search/arranging { Shape, arrange, is_shape }
 import ./search/calling { Stretch, find_calls }
 import ./search/lines { lines_of, winner_has_usable_line }
 import ./search/sets { is_hand }
@@ -139,6 +139,12 @@ fn checked_deck<Item: Key + Copy + Owned>(
   patterns: [Pattern],
   card_count: Int,
 ) -> Deck<Item> {
+  proved require every hand in hands { is_hand(hand, items.size, grid.is_free.count_of(false)) }
+  claim result.items == items and result.grid == grid and result.patterns == patterns
+  claim hands.size == card_count
+    and result.cards.size == card_count
+    and has_even_use(result.cards, items)
+
   cards = hands.map(hand => lay_out(hand, items, grid))
   deck = Deck.of(items, grid, patterns, cards) catch e { panic("the dealer broke a rule: {e}") }
   if deck.cards.size != card_count or not is_balanced(deck) { panic("the deal is uneven") }
@@ -151,6 +157,21 @@ fn give_chances<Item: Key + Copy + Owned>(
   hands: [Hand],
   rng: Rng,
 ) -> Deck<Item> {
+  spec before = old deck
+
+  proved require hands.size == deck.cards.size and has_even_use(deck.cards, deck.items)
+  proved require every hand in hands {
+    is_hand(hand, deck.items.size, deck.grid.is_free.count_of(false))
+  }
+
+  claim result.items == before.items
+    and result.grid == before.grid
+    and result.patterns == before.patterns
+
+  // It costs no card, no overlap and no evenness, and it can't fail.
+  claim result.cards.size == before.cards.size and result.overlap == before.overlap
+  claim has_even_use(result.cards, result.items)
+
   waiting = deck.cards_that_cannot_win()
   if waiting.is_empty() { return deck }
 
@@ -158,16 +179,18 @@ fn give_chances<Item: Key + Copy + Owned>(
   var spare_rng = copy rng
   var own_rng = random.new(spare_rng.next())
   arranged =
-    arrange(hands, shapes_of(deck.grid, deck.patterns), waiting, edit own_rng) else return deck
+    arrange(hands, deck.items.size, shapes_of(deck), waiting, edit own_rng) else return deck
   helped = checked_deck(arranged, deck.items, deck.grid, deck.patterns, deck.cards.size)
   if helped.overlap != deck.overlap { panic("moving squares changed the overlap") }
   helped
 }
 
-fn shapes_of(grid: Grid, patterns: [Pattern]) -> List<Shape> {
-  positions = numbers(grid.items_per_card())
-  card = lay_out(positions, positions, grid)
-  patterns.map(pattern => pattern.squares.filter_map(square => card[square]))
+fn shapes_of<Item: Key + Copy + Owned>(deck: Deck<Item>) -> List<Shape> {
+  claim every shape in result { is_shape(shape, deck.grid.is_free.count_of(false)) }
+
+  positions = numbers(deck.grid.items_per_card())
+  card = lay_out(positions, positions, deck.grid)
+  deck.patterns.map(pattern => pattern.squares.filter_map(square => card[square]))
 }
 
 fn check_card_count(item_count: Size, hand_size: Size, card_count: Int) fails DealError {
@@ -183,6 +206,7 @@ fn check_card_count(item_count: Size, hand_size: Size, card_count: Int) fails De
 
 fn lay_out<Item: Key + Copy + Owned>(hand: Hand, items: [Item], grid: Grid) -> Card<Item> {
   proved require is_hand(hand, items.size, grid.is_free.count_of(false))
+  claim game_deck.fills(result, grid) and is_drawn_from(result, items)
 
   var card = Card<Item>(), placed = 0
   for is_free in grid.is_free {

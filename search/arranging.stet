@@ -7,6 +7,7 @@ import random { Rng }
 import ./hands { Hand }
 import ./line_index { LineIndex }
 import ./lines { Line }
+import ./sets { is_hand }
 
 // The positions in a hand that one pattern needs.
 pub type Shape = List<Size>
@@ -23,18 +24,31 @@ const max_squares_read = 1_000_000
 // but they move lines out of the way of later ones, and they keep the cards looking shuffled.
 pub fn arrange(
   hands: [Hand],
+  item_count: Size,
   shapes: [Shape],
   take waiting: List<Size>,
   edit rng: Rng,
 ) -> List<Hand>? {
+  proved require hands.size > 0 and every hand in hands { is_hand(hand, item_count, hands[0].size) }
+  proved require every shape in shapes { is_shape(shape, hands[0].size) }
+  proved require every card in waiting { card < hands.size }
+  claim if result is some(arranged) {
+    every hand in arranged { is_hand(hand, item_count, hands[0].size) }
+  }
+
   // No swap changes what a full card needs.
   hand_size = hands[0].size
-  if shapes.all(shape => shape.size == hand_size) { return none }
+  if shapes.all(shape => shape.size >= hand_size) { return none }
 
   waiting_at_first = waiting.size
   var layout = Layout(hands, shapes, Set.of(waiting))
-  tries = min(tries_per_hand * hands.size, max_squares_read / shapes.sum(shape => shape.size))
+  squares_per_try = shapes.sum(shape => i128(shape.size))
+  tries = Int(min(tries_per_hand * i128(hands.size), max_squares_read / squares_per_try))
   for _ in 0..tries {
+    invariant layout.hands.size == hands.size
+    invariant every hand in layout.hands { is_hand(hand, item_count, hand_size) }
+    invariant every card in waiting { card < hands.size }
+
     // Half the tries go to waiting cards, which may be a few among thousands.
     waiting_card = rng.choice(waiting) else break
     card = if rng.chance(0.5) { waiting_card } else { rng.below(hands.size) }
@@ -59,8 +73,18 @@ type Layout {
   lone_lines: List<Line?>,
   keepers: Map<Size, Set<Size>>,
 }
+  claim @lone_lines.size == @hands.size
+  claim every hand in @hands {
+    every shape in @shapes { is_shape(shape, hand.size) }
+  }
 
 fn Layout.new(hands: [Hand], shapes: [Shape], waiting: Set<Size>) -> Layout {
+  proved require every hand in hands {
+    every shape in shapes { is_shape(shape, hand.size) }
+  }
+
+  claim result.hands == hands
+
   // A card keeps its shortest lone line, since the fewest other lines fit within that.
   var layout = Layout {
     shapes: shapes.sorted_by(shape => shape.size),
@@ -84,6 +108,10 @@ fn Layout.new(hands: [Hand], shapes: [Shape], waiting: Set<Size>) -> Layout {
 
 // Swaps two of a card's items, unless that repeats a card, or costs it or another card its chance.
 fn Layout.try_swap(edit self, card: Size, first: Size, second: Size) {
+  proved require card < @hands.size and max(first, second) < @hands[card].size
+  claim @hands.size == old @hands.size
+  claim every at, hand in @hands { is_permutation(hand, (old @hands)[at]) }
+
   var hand = copy @hands[card]
   hand.swap(first, second)
   if @in_use.has(hand) { return }
@@ -96,17 +124,17 @@ fn Layout.try_swap(edit self, card: Size, first: Size, second: Size) {
     return
   }
 
-  for shape in changed {
-    @index.remove(line_of(card, @hands[card], shape))
-    @index.add(line_of(card, hand, shape))
-  }
-
+  for shape in changed { @index.remove(line_of(card, @hands[card], shape)) }
+  for shape in changed { @index.add(line_of(card, hand, shape)) }
   _ = @in_use.swap_remove(@hands[card])
   _ = @in_use.add(hand)
   @hands[card] = hand
 }
 
 fn Layout.lone_line(self, card: Size, hand: Hand) -> Line? {
+  proved require every shape in @shapes { is_shape(shape, hand.size) }
+  claim if result is some(line) { line.card == card }
+
   for shape in @shapes {
     line = line_of(card, hand, shape)
     if @index.is_lone(line) { return line }
@@ -117,6 +145,8 @@ fn Layout.lone_line(self, card: Size, hand: Hand) -> Line? {
 
 // Says whether a line is within one that another card keeps.
 fn Layout.spoils(self, line: Line) -> Bool {
+  proved require line.items.size > 0
+
   keepers = @keepers.get(line.items[0]) else return false
   keepers.any(card => {
     card != line.card and line.items.all(item => @keepers.get(item)?.has(card) == true)
@@ -124,6 +154,8 @@ fn Layout.spoils(self, line: Line) -> Bool {
 }
 
 fn Layout.keep(edit self, line: Line) {
+  proved require line.card < @hands.size
+
   if replace(edit @lone_lines[line.card], line) is some(former) {
     for item in former.items {
       _ = @keepers.get_or_insert(item, Set()).swap_remove(line.card)
@@ -134,5 +166,12 @@ fn Layout.keep(edit self, line: Line) {
 }
 
 fn line_of(card: Size, hand: Hand, shape: Shape) -> Line {
+  proved require is_shape(shape, hand.size)
+  claim result.card == card and result.items.size > 0
+
   Line { card, items: shape.map(position => hand[position]) }
+}
+
+pub spec fn is_shape(shape: [Size], hand_size: Int) -> Bool {
+  shape.size > 0 and every position in shape { position < hand_size }
 }

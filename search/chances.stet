@@ -9,6 +9,8 @@ import ./lines { lines_of }
 
 // A card can win alone just if it has a lone line, whose items complete no other card's line.
 pub fn cards_without_chance<Item: Key + Copy + Owned>(deck: Deck<Item>) -> List<Size> {
+  claim every card in result { card < deck.cards.size }
+
   lines = lines_of(deck)
   index = LineIndex(lines)
   var can_win = List.filled(deck.cards.size, false)

@@ -24,12 +24,12 @@ pub fn LineIndex.add(edit self, line: Line) {
   @filed.get_or_insert(first, Map()).get_or_insert(last, []).push(line)
 }
 
+// Removes every copy of the line.
 pub fn LineIndex.remove(edit self, line: Line) {
   proved require line.items.size > 0
 
   (first, last) = ends_of(line)
-  edit lines = @filed.get_or_insert(first, Map()).get_or_insert(last, [])
-  _ = lines.swap_remove(lines.find(line) else panic("only a filed line is removed"))
+  @filed.get_or_insert(first, Map()).get_or_insert(last, []).retain(other => other != line)
 }
 
 // Says whether no other card has a line within this one.
