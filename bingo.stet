@@ -13,6 +13,7 @@ import ./game/card as game_card
 import ./game/deck as game_deck
 import ./game/grid as game_grid
 import ./game/layouts { layouts_run_out, make_at_most }
+import ./game/lone_win { can_win_alone, first_winner_can_win_alone }
 import ./game/overlap { is_drawn_from, overlap }
 import ./game/round as game_round {
   calls_each_item_once, has_one_first_winner, has_true_finishing_turns,
@@ -20,6 +21,7 @@ import ./game/round as game_round {
 import ./game/sharing { floor_is_forced, must_share }
 import ./search/arranging { Shape, arrange, is_shape }
 import ./search/calling { Stretch, find_calls }
+import ./search/chances { cards_without_chance }
 import ./search/lines { lines_of, winner_has_usable_line }
 import ./search/sets { is_hand }
 import ./search/trading { lower_overlap, overlap_floor }
@@ -60,7 +62,7 @@ pub DealError is Shown {
 //
 // The search lowers the overlap by one at a time, and tries up to `max_trades` trades of items
 // between cards for each step. If some cards then can't win alone, it moves items within the cards
-// to give a chance to as many as it can. `Deck.cards_that_cannot_win` lists any that are left.
+// to give a chance to as many as it can. `cards_that_cannot_win` lists any that are left.
 pub fn deal<Item: Key + Copy + Owned>(
   items: [Item],
   grid: Grid,
@@ -172,8 +174,14 @@ fn give_chances<Item: Key + Copy + Owned>(
   claim result.cards.size == before.cards.size and result.overlap == before.overlap
   claim has_even_use(result.cards, result.items)
 
-  waiting = deck.cards_that_cannot_win()
+  // Cards that can all win alone are left as they are.
+  claim if every card in 0..before.cards.size { can_win_alone(before, card) } {
+    result.cards == before.cards
+  }
+
+  waiting = cards_that_cannot_win(deck)
   if waiting.is_empty() { return deck }
+  prove not can_win_alone(deck, waiting[0])
 
   // The caller's generator is left as it is, so what a seed deals next doesn't depend on this.
   var spare_rng = copy rng
@@ -221,6 +229,15 @@ fn lay_out<Item: Key + Copy + Owned>(hand: Hand, items: [Item], grid: Grid) -> C
   card
 }
 
+// Returns, in rising order, the cards that no calling order makes the only first winner.
+pub fn cards_that_cannot_win<Item: Key + Copy + Owned>(deck: Deck<Item>) -> List<Size> {
+  claim every card in result { card < deck.cards.size }
+  claim every card in 0..deck.cards.size { result.has(card) == not can_win_alone(deck, card) }
+  claim every at in 1..result.size { result[at - 1] < result[at] }
+
+  cards_without_chance(deck)
+}
+
 pub type PlanError = bad_stretch | impossible | not_found
 
 pub PlanError is Shown {
@@ -251,6 +268,9 @@ pub fn plan<Item: Key + Copy + Owned>(
   claim if succeeds { earliest <= result.winning_turn <= latest }
   claim if succeeds { calls_each_item_once(result, deck) }
   claim if succeeds { has_true_finishing_turns(result, deck) }
+
+  // So a card that's listed as unable to win is never the winner.
+  claim if succeeds { can_win_alone(deck, result.winner) }
 
   // Every failure tells the truth.
   claim fails :bad_stretch == not (1 <= earliest <= latest and earliest <= deck.items.size)
@@ -286,5 +306,6 @@ pub fn plan<Item: Key + Copy + Owned>(
     panic("the planned win is outside the stretch")
   }
 
+  proof first_winner_can_win_alone(round, deck)
   round
 }

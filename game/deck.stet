@@ -1,6 +1,5 @@
 // A set of cards for one game, and the rules that every such set keeps.
 
-import ../search/chances { cards_without_chance }
 import ./card { Card, completed_pattern, completes, finishing_turns, has_won, is_by, stay_within }
 import ./grid { Grid, Pattern }
 import ./overlap { is_drawn_from, largest_overlap, overlap, some_two_share }
@@ -130,9 +129,6 @@ pub fn Deck.finishing_turns(self, calls: [Item]) -> List<Size?> {
 
   finishing_turns(@cards, @patterns, calls)
 }
-
-// Returns, in rising order, the cards that no calling order makes the only first winner.
-pub fn Deck.cards_that_cannot_win(self) -> List<Size> { cards_without_chance(self) }
 
 pub fn check_setup<Item: Key + Copy + Owned>(items: [Item], grid: Grid, patterns: [Pattern])
     fails SetupError {

@@ -3,6 +3,7 @@
 import ../game/card { has_won }
 import ../game/deck { Deck, has_no_repeat }
 import ../game/grid { Pattern }
+import ../game/lone_win { can_win_alone, is_calling_order, is_only_winner }
 import ../game/overlap { is_drawn_from, is_numbering, numbering }
 import ../game/round { Round, has_one_first_winner }
 import ./sets { is_set_of }
@@ -64,6 +65,15 @@ pub spec fn is_usable(line: Line, lines: [Line]) -> Bool {
       other.card == line.card and other.items.size >= line.items.size
     }
   }
+}
+
+// Calling a line's items would complete the rival, which is another card's.
+pub spec fn is_rival(rival: Line, line: Line) -> Bool {
+  rival.card != line.card and every item in rival.items { line.items.has(item) }
+}
+
+pub spec fn is_lone(line: Line, lines: [Line]) -> Bool {
+  every other in lines { not is_rival(other, line) }
 }
 
 // There's a line for each pattern on each card, and no other.
@@ -138,6 +148,60 @@ pub proof fn winner_has_usable_line<Item: Key + Copy + Owned>(
     pigeonhole_in_range(shortest.items, number => number, 0, deck.items.size)
     prove is_usable(shortest, lines)
   }
+}
+
+// Whatever line the only winner has completed is a lone one.
+pub proof fn winner_has_lone_line<Item: Key + Copy + Owned>(
+  deck: Deck<Item>,
+  lines: [Line],
+  card: Size,
+  called: [Item],
+) {
+  require are_lines_of(lines, deck), is_only_winner(deck, card, called)
+  claim any line in lines { line.card == card and is_lone(line, lines) }
+
+  prove has_won(deck.cards[card], deck.patterns, called)
+  prove every line in lines {
+    if is_complete(line, deck.items, called) { line.card == card }
+  } by {
+    prove has_won(deck.cards[line.card], deck.patterns, called)
+  }
+
+  prove any line in lines { is_complete(line, deck.items, called) }
+}
+
+// A lone line's card wins alone if that line's items are called first.
+pub proof fn lone_line_wins<Item: Key + Copy + Owned>(deck: Deck<Item>, lines: [Line], line: Line) {
+  require are_lines_of(lines, deck), lines.has(line), is_lone(line, lines)
+  require is_line(line, deck.items.size)
+  claim can_win_alone(deck, line.card)
+
+  needed = line.items.map(number => deck.items[number])
+  opening = deck.items.filter(item => needed.has(item))
+  calls = opening + deck.items.filter(item => not needed.has(item))
+  prove is_calling_order(calls, deck.items)
+  prove calls[..opening.size] == opening
+  prove every number in 0..deck.items.size {
+    opening.has(deck.items[number]) == line.items.has(number)
+  }
+
+  complete_line_wins(deck, line, opening)
+  prove every i, card in deck.cards {
+    if has_won(card, deck.patterns, opening) { i == line.card }
+  } by {
+    prove any other in lines { other.card == i and is_complete(other, deck.items, opening) }
+  }
+
+  prove is_only_winner(deck, line.card, calls[..opening.size])
+}
+
+proof fn complete_line_wins<Item: Key + Copy + Owned>(
+  deck: Deck<Item>,
+  line: Line,
+  called: [Item],
+) {
+  require is_line_of(line, deck), is_complete(line, deck.items, called)
+  claim has_won(deck.cards[line.card], deck.patterns, called)
 }
 
 spec fn is_complete<Item: Exact>(line: Line, items: [Item], called: [Item]) -> Bool {

@@ -33,7 +33,7 @@ fn play<Item: Key + Copy + Owned>(items: List<Item>) {
   deck = Deck.of(items, grid, grid.lines(), cards)
   round = bingo.plan(deck, earliest: 2, latest: 3, edit rng)
   won_by = deck.check_claim(round.winner, round.calls)
-  check_is_value((grid, won_by, deck, round))
+  check_is_value((grid, won_by, deck, round, bingo.cards_that_cannot_win(deck)))
   Console.print(if won_by == grid.lines()[0] { won_by?.name else "no win" } else { "another line" })
 }
 

@@ -15,7 +15,7 @@ fn deal(item_count: Size, grid: Grid, patterns: [Pattern], card_count: Int) -> D
 fn check_class(item_count: Size, grid: Grid, patterns: [Pattern]) {
   limits = tasks.Limits { cpu: :total(1s) }
   deck = tasks.isolated(limits: limits, () => deal(item_count, grid, patterns, card_count: 40))
-  if deck.cards_that_cannot_win().is_empty() { panic("the game is too easy to time") }
+  if bingo.cards_that_cannot_win(deck).is_empty() { panic("the game is too easy to time") }
 }
 
 // A deal asks the question once, so if that's a small part of it, it's about as quick as it was
@@ -24,7 +24,7 @@ fn check_hall(grid: Grid) {
   start = Clock.monotonic()
   deck = deal(75, grid, grid.lines(), card_count: 10_000)
   limits = tasks.Limits { cpu: :total((Clock.monotonic() - start) / 3) }
-  listed = tasks.isolated(limits: limits, () => deck.cards_that_cannot_win())
+  listed = tasks.isolated(limits: limits, () => bingo.cards_that_cannot_win(deck))
   if not listed.is_empty() { panic("a classic card can't win") }
 }
 
@@ -36,7 +36,6 @@ fn main() {
   check_hall(classic)
 
   // A few cards among thousands are found and helped.
-  if not deal(30, classic, classic.lines(), card_count: 4000).cards_that_cannot_win().is_empty() {
-    panic("a card in a crowded hall can't win")
-  }
+  crowded = deal(30, classic, classic.lines(), card_count: 4000)
+  if not bingo.cards_that_cannot_win(crowded).is_empty() { panic("a card in a crowd can't win") }
 }

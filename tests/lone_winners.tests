@@ -1,6 +1,6 @@
 // Which cards can win alone.
 
-import bingo { Card, Deck, Grid, Pattern }
+import bingo { Card, Deck, Grid, Pattern, cards_that_cannot_win }
 import crc
 import random
 
@@ -15,21 +15,21 @@ test "a card is listed if each of its patterns ties with another card's" {
   cards = cards_of(["a b c d", "b a c e", "d c e f"])
   deck = Deck.of(letters, grid, grid.lines()[..2], cards)
   expect deck.cards == cards
-  expect deck.cards_that_cannot_win() == [0]
+  expect cards_that_cannot_win(deck) == [0]
 }
 
 test "a card is listed if another has won before its longer pattern is complete" {
   grid = Grid(1, 3)
   patterns = [grid.pattern("first", [(0, 0)]), grid.pattern("rest", [(0, 1), (0, 2)])]
   deck = Deck.of(letters, grid, patterns, cards_of(["a b c", "a c d", "b e f"]))
-  expect deck.cards_that_cannot_win() == [0]
+  expect cards_that_cannot_win(deck) == [0]
 }
 
 test "a card doesn't tie with itself, and an empty deck lists nothing" {
   grid = Grid(1, 2)
   patterns = [grid.full_card(), grid.full_card(), grid.pattern("first", [(0, 0)])]
-  expect Deck.of(letters, grid, patterns, cards_of(["a b"])).cards_that_cannot_win() == []
-  expect Deck.of(letters, grid, patterns, []).cards_that_cannot_win() == []
+  expect cards_that_cannot_win(Deck.of(letters, grid, patterns, cards_of(["a b"]))) == []
+  expect cards_that_cannot_win(Deck.of(letters, grid, patterns, [])) == []
 }
 
 fn classic() -> Grid { Grid(5, 5, free: [(2, 2)]) }
@@ -47,12 +47,11 @@ fn deal_balls(
 
 test "cards with the same items are dealt for a full card, and all are listed" {
   deck = deal_balls(24, classic(), [classic().full_card()], 30, seed: 1)
-  expect deck.cards_that_cannot_win() == List<Size>.filled_by(30, card => card)
+  expect cards_that_cannot_win(deck) == List<Size>.filled_by(30, card => card)
 
   var rng = random.new(1)
   expect bingo.plan(deck, 1, 24, edit rng) fails :impossible
-  expect deal_balls(24, classic(), [classic().full_card()], 1, seed: 1).cards_that_cannot_win()
-    == []
+  expect cards_that_cannot_win(deal_balls(24, classic(), [classic().full_card()], 1, seed: 1)) == []
 }
 
 fn free_center() -> Grid { Grid(3, 3, free: [(1, 1)]) }
@@ -62,7 +61,7 @@ fn deal_lines(count: Size, grid: Grid, card_count: Int, seed: Int) -> Deck<Int> 
 }
 
 test "with nine items on nine squares, all of 30 cards can win" {
-  expect deal_lines(9, Grid(3, 3), 30, seed: each(1..=100)).cards_that_cannot_win() == []
+  expect cards_that_cannot_win(deal_lines(9, Grid(3, 3), 30, seed: each(1..=100))) == []
 }
 
 test "with nine items on nine squares, all of 30 cards do win" {
@@ -75,13 +74,13 @@ test "with nine items on nine squares, all of 30 cards do win" {
 test "with a free center and a few items to spare, all can win at no cost in overlap" {
   (item_count, card_count, overlap) = each((15, 30, 5), (12, 25, 6))
   deck = deal_lines(item_count, free_center(), card_count, seed: each(1..=100))
-  expect deck.cards_that_cannot_win() == [] and deck.overlap <= overlap
+  expect cards_that_cannot_win(deck) == [] and deck.overlap <= overlap
 }
 
 test "with eight items on eight squares, a third or more of 30 cards can win" {
   seed = each(1..=100)
   deck = deal_lines(8, free_center(), 30, seed)
-  listed = deck.cards_that_cannot_win()
+  listed = cards_that_cannot_win(deck)
   var rng = random.new(seed)
   expect listed.size <= 20 and not listed.has(bingo.plan(deck, 1, 8, edit rng).winner)
 }
@@ -90,7 +89,7 @@ test "with eight items on eight squares, a third or more of 30 cards can win" {
 test "classic cards can all win as they are, so a seed gives the same ones as ever" {
   deck = deal_lines(75, classic(), 30, seed: 1)
   expect crc.crc32(0, "{deck.cards.map(card => card.filter_map(square => square))}") == 1072520953
-  expect deck.cards_that_cannot_win() == []
+  expect cards_that_cannot_win(deck) == []
 }
 
 // Chance puts an item on a square of 3 or 4 of these cards, and gives two cards one square alike.

@@ -187,7 +187,7 @@ test "a card is listed exactly when no calling order makes it the only first win
   for deck in [scrambled(dealt, edit rng), dealt] {
     wins = game.sole_wins(deck.cards)
     cards = List<Size>.filled_by(deck.cards.size, card => card)
-    expect deck.cards_that_cannot_win()
+    expect bingo.cards_that_cannot_win(deck)
       == cards.filter(card => not wins.any(win => win.card == card))
   }
 }
