@@ -33,6 +33,5 @@ pub proof fn first_winner_can_win_alone<Item: Key + Copy + Owned>(
   require calls_each_item_once(round, deck), has_one_first_winner(round, deck)
   claim can_win_alone(deck, round.winner)
 
-  prove is_calling_order(round.calls, deck.items)
   prove is_only_winner(deck, round.winner, round.calls[..round.winning_turn])
 }

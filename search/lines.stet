@@ -188,11 +188,7 @@ pub proof fn lone_line_wins<Item: Key + Copy + Owned>(deck: Deck<Item>, lines: [
   complete_line_wins(deck, line, opening)
   prove every i, card in deck.cards {
     if has_won(card, deck.patterns, opening) { i == line.card }
-  } by {
-    prove any other in lines { other.card == i and is_complete(other, deck.items, opening) }
   }
-
-  prove is_only_winner(deck, line.card, calls[..opening.size])
 }
 
 proof fn complete_line_wins<Item: Key + Copy + Owned>(
