@@ -85,6 +85,15 @@ test "with eight items on eight squares, a third or more of 30 cards can win" {
   expect listed.size <= 20 and not listed.has(bingo.plan(deck, 1, 8, edit rng).winner)
 }
 
+test "with eight items on eight squares, about half of 30 cards can win" {
+  var listed = 0
+  for seed in 1..=10 {
+    listed += cards_that_cannot_win(deal_lines(8, free_center(), 30, seed)).size
+  }
+
+  expect listed <= 16 * 10
+}
+
 // The checksum is of the cards that were dealt before `deal` looked at who can win.
 test "classic cards can all win as they are, so a seed gives the same ones as ever" {
   deck = deal_lines(75, classic(), 30, seed: 1)
