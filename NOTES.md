@@ -13,6 +13,10 @@ None.
 7. A card's finishing turn is the first turn on which its claim would be accepted.
 8. A card is listed as unable to win exactly when no calling order makes it the only first winner.
 9. Giving cards a chance never costs me a deal, more overlap or even use.
+10. In a round with prizes, each prize has exactly one first winner among the cards in play for it, counting from turn 1. It's won in its stretch, and on a later turn than the prize before.
+11. With one prize per card, no card wins twice.
+12. I never get a round with only some of the prizes. If I'm told that no order exists, none does.
+13. A claim for a prize is accepted exactly when the called items complete one of that prize's patterns on that card, whether or not the card is in play.
 
 ## Other rules
 - Cards with the same items in other places are different cards.
@@ -29,7 +33,14 @@ None.
 - A stretch includes both its ends. It may run past the last call, but has to begin at a turn of the game.
 - Chance picks the winning turn within the stretch. The win comes sooner, but still in the stretch, if random calls run out of safe items before then, even where a harder search could reach that turn. So wins needn't be spread over all of the stretch.
 - The calls before the win are in a random order, and so are those after it, so they don't give the round away.
-- Only the first win is planned. Cards that finish later may tie.
+- `plan` plans only the first win, and `plan_prizes` only the first win of each prize. Cards that finish later may tie.
 - Two patterns are equal if they have the same name, squares and size of grid.
 - A claim ignores the order of the calls, repeated calls and items that aren't in the game. It's still accepted if it's made late.
 - A claim for a card that isn't in the deck fails with `NoSuchCard`, and isn't just turned down.
+- Every prize is checked before any search, so a refusal comes before "no order exists". A prize with bad patterns and a bad stretch is refused for its patterns.
+- "No order exists" names the first prize at which that's plain: no order gives both it and the prizes before it. An earlier prize may be out of reach too.
+- A search that gives up names the first prize that it couldn't place together with those before it.
+- With one prize per card, every card is still in play for prize 0.
+- A prize may be won sooner than chance first picked, but still in its stretch, as a single win may. The calls between two wins are in a random order too.
+- A claim for a prize ignores the prize's stretch. It fails if the prize's patterns would be refused.
+- "Any two lines" has a pattern for each pair of lines, even where two pairs cover the same squares.
