@@ -149,6 +149,20 @@ pub fn Grid.lines(self) -> List<Pattern> {
   lines
 }
 
+// Returns a pattern for each pair of the usual lines, which may cross. A grid with one line has
+// none.
+pub fn Grid.two_lines(self) -> List<Pattern> {
+  lines = @lines()
+  var pairs = List<Pattern>()
+  for at, first in lines {
+    for second in lines[at + 1..] {
+      pairs.push(@pattern_of("{first.name} and {second.name}", first.squares + second.squares))
+    }
+  }
+
+  pairs
+}
+
 pub fn Grid.corners(self) -> Pattern {
   claim @fits(result)
   claim every square: Size {

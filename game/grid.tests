@@ -29,6 +29,29 @@ test "a strip is one line" {
   expect squares_of(Grid(1, 1).lines()) == [[0]]
 }
 
+test "any two lines has a pattern for each pair of lines, crossing or not" {
+  pairs = Grid(2, 3).two_lines().map(pair => "{pair.name} {pair.squares}")
+  expect pairs == [
+    "row 1 and row 2 [0, 1, 2, 3, 4, 5]",
+    "row 1 and column 1 [0, 1, 2, 3]",
+    "row 1 and column 2 [0, 1, 2, 4]",
+    "row 1 and column 3 [0, 1, 2, 5]",
+    "row 2 and column 1 [0, 3, 4, 5]",
+    "row 2 and column 2 [1, 3, 4, 5]",
+    "row 2 and column 3 [2, 3, 4, 5]",
+    "column 1 and column 2 [0, 1, 3, 4]",
+    "column 1 and column 3 [0, 2, 3, 5]",
+    "column 2 and column 3 [1, 2, 4, 5]",
+  ]
+
+  expect Grid(5, 5, free: [(2, 2)]).two_lines().size == 66
+  expect Grid(2, 2).two_lines().size == 15
+}
+
+test "a strip has no two lines" {
+  expect each(Grid(1, 3), Grid(3, 1), Grid(1, 1)).two_lines() == []
+}
+
 test "corners, the full card and a pattern of one's own name each square once" {
   grid = Grid(2, 3)
   expect grid.corners().squares == [0, 2, 3, 5]
