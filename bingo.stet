@@ -9,12 +9,13 @@ must terminate
 
 import random { Rng }
 import ./game/balance { has_even_use, is_balanced }
-import ./game/card as game_card
+import ./game/card as game_card { completed_pattern, completes, has_won }
 import ./game/deck as game_deck
 import ./game/grid as game_grid
 import ./game/layouts { layouts_run_out, make_at_most }
 import ./game/lone_win { can_win_alone, first_winner_can_win_alone }
 import ./game/overlap { is_drawn_from, overlap }
+import ./game/prize as game_prize
 import ./game/round as game_round {
   calls_each_item_once, has_one_first_winner, has_true_finishing_turns,
 }
@@ -33,11 +34,13 @@ pub type Pattern = game_grid.Pattern
 pub type Card<Item> = game_card.Card<Item>
 pub type Deck<Item: Key + Copy + Owned> = game_deck.Deck<Item>
 pub type Round<Item: Owned> = game_round.Round<Item>
+pub type Prize = game_prize.Prize
 
 pub type GridError = game_grid.GridError
 pub type SetupError = game_deck.SetupError
 pub type CardError = game_deck.CardError
 pub type NoSuchCard = game_deck.NoSuchCard
+pub type NoSuchPrize = game_prize.NoSuchPrize
 
 pub type DealError =
   | no_cards
@@ -308,4 +311,43 @@ pub fn plan<Item: Key + Copy + Owned>(
 
   proof first_winner_can_win_alone(round, deck)
   round
+}
+
+// Judges a player's claim for one of the prizes. Returns the first of that prize's patterns that
+// the called items complete on their card, or none if the claim is wrong. It doesn't ask whether
+// the card is still in play, or whether another has won already.
+pub fn check_prize_claim<Item: Key + Copy + Owned>(
+  deck: Deck<Item>,
+  prizes: [Prize],
+  prize: Int,
+  card: Int,
+  called: [Item],
+) -> Pattern? fails NoSuchPrize | NoSuchCard | SetupError {
+  claim if succeeds {
+    0 <= prize < prizes.size
+      and 0 <= card < deck.cards.size
+      and game_deck.are_good_patterns(prizes[prize].patterns, deck.grid)
+  }
+
+  claim if succeeds {
+    (result is not none) == has_won(deck.cards[card], prizes[prize].patterns, called)
+  }
+
+  claim if succeeds {
+    result
+      == prizes[prize].patterns.first_where(pattern => completes(deck.cards[card], pattern, called))
+  }
+
+  // Every failure tells the truth.
+  claim if fails NoSuchPrize(_) { not (0 <= prize < prizes.size) }
+  claim if fails NoSuchCard(_) { not (0 <= card < deck.cards.size) }
+  claim if fails SetupError(problem) {
+    0 <= prize < prizes.size
+      and game_deck.is_pattern_fault(problem, prizes[prize].patterns, deck.grid)
+  }
+
+  claimed = prizes.get(prize) else fail NoSuchPrize { prize }
+  squares = deck.cards.get(card) else fail NoSuchCard { card }
+  game_deck.check_patterns(deck.grid, claimed.patterns)
+  completed_pattern(squares, claimed.patterns, called)
 }

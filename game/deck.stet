@@ -141,6 +141,14 @@ pub fn check_setup<Item: Key + Copy + Owned>(items: [Item], grid: Grid, patterns
 
   if find_repeat(items) is some(position) { fail :repeated_item(position) }
   if items.size < grid.items_per_card() { fail :too_few_items(grid.items_per_card()) }
+  check_patterns(grid, patterns)
+}
+
+pub fn check_patterns(grid: Grid, patterns: [Pattern]) fails SetupError {
+  claim if succeeds { stay_within(patterns, grid.is_free.size) }
+  claim succeeds == are_good_patterns(patterns, grid)
+  claim if fails problem { is_pattern_fault(problem, patterns, grid) }
+
   if patterns.is_empty() { fail :no_patterns }
   for pattern in patterns {
     if not grid.fits(pattern) { fail :pattern_of_other_grid(pattern.name) }
@@ -186,7 +194,11 @@ pub fn find_repeat<T: Key + Copy + Owned>(values: [T]) -> Size? {
 pub spec fn is_good_setup<Item: Exact>(items: [Item], grid: Grid, patterns: [Pattern]) -> Bool {
   items.all_distinct(item => item)
     and items.size >= grid.is_free.count_of(false)
-    and patterns.size > 0
+    and are_good_patterns(patterns, grid)
+}
+
+pub spec fn are_good_patterns(patterns: [Pattern], grid: Grid) -> Bool {
+  patterns.size > 0
     and every pattern in patterns { grid.fits(pattern) and needs_call(pattern, grid) }
 }
 
@@ -199,6 +211,13 @@ pub spec fn is_setup_fault<Item: Exact>(
   match problem {
     :repeated_item(position) => repeats_at(items, position)
     :too_few_items(needed) => items.size < needed and needed == grid.is_free.count_of(false)
+    else => is_pattern_fault(problem, patterns, grid)
+  }
+}
+
+pub spec fn is_pattern_fault(problem: SetupError, patterns: [Pattern], grid: Grid) -> Bool {
+  match problem {
+    :repeated_item(_) | :too_few_items(_) => false
     :no_patterns => patterns.size == 0
     :pattern_of_other_grid(name) => any pattern in patterns {
       pattern.name == name and not grid.fits(pattern)
