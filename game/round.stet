@@ -22,8 +22,7 @@ pub fn play<Item: Key + Copy + Owned>(deck: Deck<Item>, take calls: List<Item>) 
   claim if result is some(round) { has_true_finishing_turns(round, deck) }
   claim if result is some(round) { has_one_first_winner(round, deck) }
 
-  if calls.size != deck.items.size or find_repeat(calls) is not none { return none }
-  if not Set.of(calls).has_all(Set.of(deck.items)) { return none }
+  if not has_each_item_once(calls, deck.items) { return none }
 
   prove every card in deck.cards { has_won(card, deck.patterns, calls[..calls.size]) } by {
     prove completes(card, deck.patterns[0], calls)
@@ -34,6 +33,10 @@ pub fn play<Item: Key + Copy + Owned>(deck: Deck<Item>, take calls: List<Item>) 
   winner = try finishing_turns.find(winning_turn)
   if finishing_turns[winner + 1..].has(winning_turn) { return none }
   Round { calls, winner, winning_turn, finishing_turns }
+}
+
+pub fn has_each_item_once<Item: Key + Copy + Owned>(calls: [Item], items: [Item]) -> Bool {
+  calls.size == items.size and find_repeat(calls) is none and Set.of(calls).has_all(Set.of(items))
 }
 
 pub spec fn calls_each_item_once<Item: Key + Copy + Owned>(
