@@ -58,13 +58,14 @@ pub fn choose_safe_calls(
   candidates.filter(item => choice.is_called[item])
 }
 
-type Choice {
-  traps: List<List<Size>>,
-  uncalled: List<Int>,
-  traps_with: List<List<Size>>,
-  is_called: List<Bool>,
-  danger: List<Int>,
-  call_count: Int,
+// Items that are called, and that complete no trap.
+pub type Choice {
+  pub readonly traps: List<List<Size>>,
+  pub readonly uncalled: List<Int>,
+  pub readonly traps_with: List<List<Size>>,
+  pub readonly is_called: List<Bool>,
+  pub readonly danger: List<Int>,
+  pub readonly call_count: Int,
 }
   claim is_index_of(@traps_with, @traps) and @is_called.size == @traps_with.size
   claim @call_count == @is_called.count_of(true)
@@ -77,7 +78,7 @@ type Choice {
   // `danger` counts, for each item, the traps that lack only that item.
   claim is_danger(@danger, @traps_with, @uncalled, @is_called)
 
-fn Choice.new(take traps: List<List<Size>>, item_count: Size) -> Choice {
+pub fn Choice.new(take traps: List<List<Size>>, item_count: Size) -> Choice {
   proved require every trap in traps { trap.size > 0 and is_set_of(trap, item_count) }
   claim result.traps == old traps and result.is_called == List.filled(item_count, false)
 
@@ -104,7 +105,7 @@ fn Choice.fill(edit self, candidates: [Size], wanted: Size) {
   }
 }
 
-fn Choice.call(edit self, item: Size) {
+pub fn Choice.call(edit self, item: Size) {
   proved require item < @is_called.size and not @is_called[item] and @danger[item] == 0
   claim @has_traps_of(old self)
 
@@ -125,7 +126,7 @@ fn Choice.call(edit self, item: Size) {
   }
 }
 
-fn Choice.drop_call(edit self, item: Size) {
+pub fn Choice.drop_call(edit self, item: Size) {
   proved require item < @is_called.size and @is_called[item]
   claim @has_traps_of(old self) and @is_called == (old @is_called).with_item_at(item, false)
   claim every position, count in @uncalled {
