@@ -16,6 +16,7 @@ import ./game/layouts { layouts_run_out, make_at_most }
 import ./game/lone_win { can_win_alone, first_winner_can_win_alone }
 import ./game/overlap { is_drawn_from, overlap }
 import ./game/prize as game_prize
+import ./game/prize_round as game_prize_round { play_prizes }
 import ./game/round as game_round {
   calls_each_item_once, has_one_first_winner, has_true_finishing_turns,
 }
@@ -24,6 +25,8 @@ import ./search/arranging { Shape, arrange, is_shape }
 import ./search/calling { Stretch, find_calls }
 import ./search/chances { cards_without_chance }
 import ./search/lines { lines_of, winner_has_usable_line }
+import ./search/opening { Opening }
+import ./search/prize_calls { find_prize_calls }
 import ./search/sets { is_hand }
 import ./search/trading { lower_overlap, overlap_floor }
 import ./search/hands { Hand, count_possible_hands, even_hands, numbers }
@@ -35,6 +38,8 @@ pub type Card<Item> = game_card.Card<Item>
 pub type Deck<Item: Key + Copy + Owned> = game_deck.Deck<Item>
 pub type Round<Item: Owned> = game_round.Round<Item>
 pub type Prize = game_prize.Prize
+pub type PrizeRound<Item: Owned> = game_prize_round.PrizeRound<Item>
+pub type Win = game_prize_round.Win
 
 pub type GridError = game_grid.GridError
 pub type SetupError = game_deck.SetupError
@@ -311,6 +316,82 @@ pub fn plan<Item: Key + Copy + Owned>(
 
   proof first_winner_can_win_alone(round, deck)
   round
+}
+
+pub type PrizeError =
+  | no_prizes
+  | bad_patterns(prize: Size, problem: SetupError)
+  | bad_stretch(prize: Size)
+  | impossible(prize: Size)
+  | not_found(prize: Size)
+
+pub PrizeError is Shown {
+  fn text(self) -> Text {
+    match self {
+      :no_prizes => "a round needs at least one prize"
+      :bad_patterns(prize, problem) => "prize {prize}: {problem}"
+      :bad_stretch(prize) => "prize {prize}: {PlanError.bad_stretch}"
+      :impossible(prize) => "no calling order can place prize {prize}"
+      :not_found(prize) => "no order that places prize {prize} was found within max_attempts"
+    }
+  }
+}
+
+// Plans a calling order that gives each prize to one card, in the prize's stretch and on a later
+// turn than the prize before. A prize goes to the first card in play to complete one of its
+// patterns, counting from turn 1. With `one_per_card`, a winner is out of play for the later
+// prizes.
+//
+// `impossible` means that no order gives the prize that it names and those before it. `not_found`
+// means that there may be one, which other stretches or more attempts could find.
+pub fn plan_prizes<Item: Key + Copy + Owned>(
+  deck: Deck<Item>,
+  prizes: [Prize],
+  edit rng: Rng,
+  one_per_card: Bool = false,
+  max_attempts: Size = 200,
+) -> PrizeRound<Item> fails PrizeError {
+  check_prizes(deck, prizes)
+  stretches = rising_stretches(prizes, deck.items.size)
+
+  // The prizes are added one at a time, so that a search that gives up can say which was too much.
+  var openings = List<Opening>(), calls = List<Size>()
+  for at, prize in prizes {
+    lines = lines_of(game_deck.with_patterns(deck, prize.patterns))
+    openings.push(Opening(lines, deck.items.size, stretches[at]))
+    calls = find_prize_calls(
+      edit openings,
+      deck.items.size,
+      deck.cards.size,
+      one_per_card,
+      max_attempts,
+      edit rng,
+    ) else fail :not_found(at)
+  }
+
+  play_prizes(deck, prizes, one_per_card, calls.map(number => deck.items[number]))
+    else panic("the planned calls don't give each prize to one card in its stretch")
+}
+
+fn check_prizes<Item: Key + Copy + Owned>(deck: Deck<Item>, prizes: [Prize]) fails PrizeError {
+  if prizes.is_empty() { fail :no_prizes }
+  for at, prize in prizes {
+    game_deck.check_patterns(deck.grid, prize.patterns) catch e { fail :bad_patterns(at, e) }
+    if not (1 <= prize.earliest <= min(prize.latest, deck.items.size)) { fail :bad_stretch(at) }
+  }
+}
+
+// Returns each prize's stretch, less the turns that are too soon after the prize before.
+fn rising_stretches(prizes: [Prize], item_count: Size) -> List<Stretch> fails PrizeError {
+  var stretches = List<Stretch>()
+  for at, prize in prizes {
+    earliest = max(prize.earliest, (stretches.last()?.earliest else 0) + 1)
+    latest = min(prize.latest, item_count)
+    if earliest > latest { fail :impossible(at) }
+    stretches.push(Stretch { earliest, latest })
+  }
+
+  stretches
 }
 
 // Judges a player's claim for one of the prizes. Returns the first of that prize's patterns that

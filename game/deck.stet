@@ -94,6 +94,16 @@ pub fn Deck.of(
   Deck { items, grid, patterns, overlap: largest_overlap(items, cards), cards }
 }
 
+// Returns the same cards, to be played for other patterns.
+pub fn with_patterns<Item: Key + Copy + Owned>(
+  deck: Deck<Item>,
+  patterns: [Pattern],
+) -> Deck<Item> {
+  proved require are_good_patterns(patterns, deck.grid)
+
+  Deck { ..deck, patterns }
+}
+
 // Judges a player's claim to have won. Returns the pattern that the called items complete on their
 // card, or none if the claim is wrong. If they complete several, it's the first in `patterns`.
 pub fn Deck.check_claim(self, card: Int, called: [Item]) -> Pattern? fails NoSuchCard {

@@ -50,6 +50,13 @@ pub fn Opening.new(take lines: List<Line>, item_count: Size, stretch: Stretch) -
 // Returns the number of calls, which is the turn on which the prize would be won.
 pub fn Opening.turn(self) -> Int { @choice.call_count - (@lines.size - @excused.size) }
 
+pub fn Opening.is_short(self) -> Bool { @turn() < @stretch.earliest }
+
+// Returns about how many steps it takes to look at each item, and to exchange one for another.
+pub fn Opening.exchange_steps(self) -> Int {
+  @item_count + 3 * @choice.traps_with[..@item_count].sum(lines => lines.size) / @item_count
+}
+
 pub fn Opening.has(self, item: Size) -> Bool { @choice.is_called[item] }
 
 // Returns false if the item would complete a line.
@@ -70,9 +77,8 @@ pub fn Opening.aim(edit self, earlier: [Target], one_per_card: Bool, edit rng: R
   for item in 0..@item_count { @drop_call(item) }
   @stop_excusing(0)
 
-  is_in_play = @lines.map(line => {
-    not one_per_card or earlier.all(target => target.line.card != line.card)
-  })
+  out_of_play = if one_per_card { earlier.map(target => target.line.card) } else { List<Size>() }
+  is_in_play = @lines.map(line => not out_of_play.has(line.card))
 
   for line in 0..@lines.size {
     if not is_in_play[line] { @excuse(line) }

@@ -1,6 +1,10 @@
 // Rounds with several prizes, as a host would use them.
 
-import bingo { Deck, Grid, NoSuchCard, NoSuchPrize, Pattern, Prize, SetupError, check_prize_claim }
+import bingo {
+  Deck, Grid, NoSuchCard, NoSuchPrize, Pattern, Prize, PrizeRound, SetupError, check_prize_claim,
+  plan_prizes,
+}
+import random
 
 fn prize(patterns: [Pattern], earliest: Int, latest: Int) -> Prize {
   Prize { patterns, earliest, latest }
@@ -43,4 +47,133 @@ test "a claim fails for a prize or a card that doesn't exist, or a pattern of an
 
   foreign = [prize([Grid(3, 3).corners()], 1, 4)]
   expect check_prize_claim(deck, foreign, 0, 0, ["a"]) fails SetupError.pattern_of_other_grid(_)
+}
+
+fn classic() -> Grid { Grid(5, 5, free: [(2, 2)]) }
+
+fn deal_balls(count: Size, grid: Grid, card_count: Int, seed: Int = 1) -> Deck<Int> {
+  var rng = random.new(seed)
+  bingo.deal(List<Int>.filled_by(count, at => at + 1), grid, grid.lines(), card_count, edit rng)
+}
+
+fn plan<Item: Key + Copy + Owned>(
+  deck: Deck<Item>,
+  prizes: [Prize],
+  one_per_card: Bool = true,
+  seed: Int = 1,
+) -> PrizeRound<Item> {
+  var rng = random.new(seed)
+  plan_prizes(deck, prizes, edit rng, one_per_card)
+}
+
+fn winners<Item: Owned>(round: PrizeRound<Item>) -> List<Size> { round.wins.map(win => win.winner) }
+
+fn turns<Item: Owned>(round: PrizeRound<Item>) -> List<Size> {
+  round.wins.map(win => win.winning_turn)
+}
+
+fn line_two_lines_and_card() -> List<Prize> {
+  [
+    prize(classic().lines(), 25, 30),
+    prize(classic().two_lines(), 40, 45),
+    prize([classic().full_card()], 65, 68),
+  ]
+}
+
+test "a line, two lines and the full card go to three cards, whose claims are good just in time" {
+  seed = each(1..=20)
+  deck = deal_balls(75, classic(), 30, seed)
+  prizes = line_two_lines_and_card()
+  round = plan(deck, prizes, seed: seed)
+  expect Set.of(winners(round)).size == 3 and round.calls.sorted() == deck.items
+  for at, win in round.wins {
+    turn = win.winning_turn
+    expect prizes[at].earliest <= turn <= prizes[at].latest
+    expect check_prize_claim(deck, prizes, at, win.winner, round.calls[..turn]) is not none
+    expect check_prize_claim(deck, prizes, at, win.winner, round.calls[..turn - 1]) is none
+  }
+
+  exact = [
+    prize(classic().lines(), 20, 20),
+    prize([classic().corners()], 35, 35),
+    prize([classic().full_card()], 60, 60),
+  ]
+
+  expect turns(plan(deck, exact, seed: seed)) == [20, 35, 60]
+}
+
+test "a class's first three places are won on the turns that are asked for" {
+  seed = each(1..=20)
+  deck = deal_balls(30, Grid(4, 4), 30, seed)
+  round = plan(deck, [10, 12, 14].map(turn => prize(deck.patterns, turn, turn)), seed: seed)
+  expect turns(round) == [10, 12, 14] and Set.of(winners(round)).size == 3
+  for card in 0..30 {
+    expect (deck.check_claim(card, round.calls[..14]) is not none) == winners(round).has(card)
+  }
+}
+
+test "in stretches that overlap, the turns rise, and every card wins every prize" {
+  deck = deal_balls(20, Grid(3, 3), 30)
+  prizes = [4, 5, 6].map(turn => prize(deck.patterns, turn, turn + 1))
+  var rng = random.new(1), wins = Set<(Int, Int)>(), timings = Set<List<Size>>()
+  for _ in 0..1000 {
+    round = plan_prizes(deck, prizes, edit rng, one_per_card: true)
+    _ = timings.add(turns(round))
+    for at, winner in winners(round) { _ = wins.add((at, winner)) }
+  }
+
+  expect timings.keys().sorted() == [[4, 5, 6], [4, 5, 7], [4, 6, 7], [5, 6, 7]]
+  expect wins.size == 3 * 30
+}
+
+test "a card wins several prizes unless it's one prize per card" {
+  seed = each(1..=10)
+  deck = strips(["a b", "c d"])
+  shared = plan(deck, square_then_card(latest: 2), one_per_card: false, seed)
+  expect Set.of(winners(shared)).size == 1 and turns(shared) == [1, 2]
+  expect plan(deck, square_then_card(latest: 2), seed: seed) fails :not_found(1)
+
+  round = plan(deck, square_then_card(latest: 4), seed: seed)
+  expect winners(round).sorted() == [0, 1] and 3 <= turns(round)[1] <= 4
+}
+
+test "cards that share items win in just the orders that have no tie" {
+  deck = strips(["a b", "a c", "d c"])
+  prizes = List.filled(3, prize([strip().full_card()], 1, 4))
+  var rng = random.new(1), orders = Set<List<Size>>()
+  for _ in 0..200 {
+    round = plan_prizes(deck, prizes, edit rng, one_per_card: true)
+    expect turns(round) == [2, 3, 4]
+    _ = orders.add(winners(round))
+  }
+
+  expect orders.keys().sorted() == [[0, 1, 2], [1, 0, 2], [1, 2, 0], [2, 1, 0]]
+}
+
+test "bad prizes are refused, and the first of them is named" {
+  deck = deal_balls(75, classic(), 30)
+  line = prize(classic().lines(), 20, 25)
+  too_late = prize([classic().full_card()], 76, 80)
+  gift = prize([classic().pattern("center", [(2, 2)])], 30, 40)
+  expect plan(deck, []) fails :no_prizes
+  expect plan(deck, [line, too_late, gift]) fails :bad_stretch(1)
+  expect plan(deck, [line, gift, too_late]) fails :bad_patterns(1, :pattern_needs_no_call("center"))
+  expect plan(deck, [prize([], 0, 0), line]) fails :bad_patterns(0, :no_patterns)
+  expect plan(deck, [line, prize(Grid(3, 3).lines(), 30, 40)]) fails :bad_patterns(
+    1,
+    :pattern_of_other_grid(_),
+  )
+
+  // The first two prizes leave no room for rising turns, but a refusal comes first.
+  (earliest, latest) = each((0, 5), (6, 5), (Int.min_value(), Int.max_value()))
+  early = prize(classic().lines(), 4, 5)
+  expect plan(deck, [line, early, prize(deck.patterns, earliest, latest)]) fails :bad_stretch(2)
+}
+
+test "no order exists if the stretches leave no room for rising turns" {
+  deck = deal_balls(75, classic(), 30)
+  line = prize(classic().lines(), 20, 25)
+  expect plan(deck, [line, prize([classic().corners()], 10, 20)]) fails :impossible(1)
+  expect plan(deck, List.filled(7, line)) fails :impossible(6)
+  expect plan(deck, List.filled(2, prize(deck.patterns, 75, Int.max_value()))) fails :impossible(1)
 }
