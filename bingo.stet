@@ -25,8 +25,8 @@ import ./search/arranging { Shape, arrange, is_shape }
 import ./search/calling { Stretch, find_calls }
 import ./search/chances { cards_without_chance }
 import ./search/lines { lines_of, winner_has_usable_line }
-import ./search/opening { Opening }
 import ./search/prize_calls { find_prize_calls }
+import ./search/prize_limits { openings_of }
 import ./search/sets { is_hand }
 import ./search/trading { lower_overlap, overlap_floor }
 import ./search/hands { Hand, count_possible_hands, even_hands, numbers }
@@ -352,21 +352,19 @@ pub fn plan_prizes<Item: Key + Copy + Owned>(
   max_attempts: Size = 200,
 ) -> PrizeRound<Item> fails PrizeError {
   check_prizes(deck, prizes)
-  stretches = rising_stretches(prizes, deck.items.size)
+  var openings = openings_of(deck, prizes, one_per_card) catch e { fail :impossible(e.prize) }
 
   // The prizes are added one at a time, so that a search that gives up can say which was too much.
-  var openings = List<Opening>(), calls = List<Size>()
-  for at, prize in prizes {
-    lines = lines_of(game_deck.with_patterns(deck, prize.patterns))
-    openings.push(Opening(lines, deck.items.size, stretches[at]))
+  var calls = List<Size>()
+  for last in 0..prizes.size {
     calls = find_prize_calls(
-      edit openings,
+      edit openings[..last + 1],
       deck.items.size,
       deck.cards.size,
       one_per_card,
       max_attempts,
       edit rng,
-    ) else fail :not_found(at)
+    ) else fail :not_found(last)
   }
 
   play_prizes(deck, prizes, one_per_card, calls.map(number => deck.items[number]))
@@ -379,19 +377,6 @@ fn check_prizes<Item: Key + Copy + Owned>(deck: Deck<Item>, prizes: [Prize]) fai
     game_deck.check_patterns(deck.grid, prize.patterns) catch e { fail :bad_patterns(at, e) }
     if not (1 <= prize.earliest <= min(prize.latest, deck.items.size)) { fail :bad_stretch(at) }
   }
-}
-
-// Returns each prize's stretch, less the turns that are too soon after the prize before.
-fn rising_stretches(prizes: [Prize], item_count: Size) -> List<Stretch> fails PrizeError {
-  var stretches = List<Stretch>()
-  for at, prize in prizes {
-    earliest = max(prize.earliest, (stretches.last()?.earliest else 0) + 1)
-    latest = min(prize.latest, item_count)
-    if earliest > latest { fail :impossible(at) }
-    stretches.push(Stretch { earliest, latest })
-  }
-
-  stretches
 }
 
 // Judges a player's claim for one of the prizes. Returns the first of that prize's patterns that

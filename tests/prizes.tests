@@ -177,3 +177,58 @@ test "no order exists if the stretches leave no room for rising turns" {
   expect plan(deck, List.filled(7, line)) fails :impossible(6)
   expect plan(deck, List.filled(2, prize(deck.patterns, 75, Int.max_value()))) fails :impossible(1)
 }
+
+test "no order exists if there are too few cards for one prize each" {
+  any_time = prize([strip().full_card()], 1, 4)
+  expect plan(strips(["a b", "a c", "d c"]), List.filled(4, any_time)) fails :impossible(3)
+  expect plan(strips(["a b"]), [prize([first_square()], 1, 4), any_time]) fails :impossible(1)
+  expect plan(strips([]), [any_time], one_per_card: each(true, false)) fails :impossible(0)
+}
+
+test "cards with the same items tie for the full card, unless just one is left in play" {
+  deck = deal_balls(24, classic(), 2)
+  line = prize(classic().lines(), 8, 12)
+  full_card = prize([classic().full_card()], 13, 24)
+  expect plan(deck, [line, full_card], one_per_card: false) fails :impossible(1)
+
+  round = plan(deck, [line, full_card], seed: each(1..=10))
+  expect winners(round).sorted() == [0, 1] and turns(round)[1] == 24
+  expect round.wins[1].finishing_turns == [24, 24]
+
+  // Nobody is out of play for the first prize.
+  expect plan(deck, [full_card]) fails :impossible(0)
+}
+
+test "no order exists if a prize ends too soon for its patterns, however hard an earlier one is" {
+  deck = deal_balls(30, Grid(4, 4), 30)
+  prizes = [prize(deck.patterns, 14, 14), prize([deck.grid.full_card()], 15, 15)]
+  expect plan(deck, prizes, one_per_card: each(true, false)) fails :impossible(1)
+
+  var rng = random.new(1)
+  expect plan_prizes(deck, prizes, edit rng, max_attempts: 0) fails :impossible(1)
+}
+
+test "a search that gives up names the prize that it couldn't place" {
+  deck = deal_balls(20, Grid(3, 3), 30)
+  (stretches, hard) = each(([15, 16, 17], 0), ([4, 15, 16], 1), ([4, 5, 15], 2))
+  prizes = stretches.map(turn => prize(deck.patterns, turn, turn))
+  expect plan(deck, prizes) fails :not_found(named) and named == hard
+}
+
+test "more attempts find a round that fewer miss" {
+  deck = deal_balls(30, Grid(4, 4), 30)
+  prizes = [11, 13, 15].map(turn => prize(deck.patterns, turn, turn))
+  var rng = random.new(1)
+  expect plan_prizes(deck, prizes, edit rng, one_per_card: true, max_attempts: 1) fails :not_found(
+    _
+  )
+  expect turns(plan_prizes(deck, prizes, edit rng, one_per_card: true, max_attempts: 5000))
+    == [11, 13, 15]
+}
+
+test "a failure's message names the prize" {
+  expect "{bingo.PrizeError.bad_patterns(1, :no_patterns)}"
+    == "prize 1: a game needs a winning pattern"
+  expect "{bingo.PrizeError.impossible(2)}" == "no calling order can place prize 2"
+  expect "{NoSuchPrize { prize: 3 }}" == "the round has no prize 3"
+}
