@@ -23,22 +23,32 @@ fn random_game(most_words: Int, edit rng: Rng) -> Game {
   rng.shuffle(edit places)
   free = copy places[..rng.between(max(places.size - most_words, 0), 1)]
 
-  // Patterns may repeat, or hold one another, but each needs a call.
+  patterns = random_patterns(places, free, edit rng)
+  words = List<Text>.filled_by(rng.between(places.size - free.size, most_words), n => "word {n}")
+  Game { words, rows, columns, free, patterns }
+}
+
+// Patterns may repeat, or hold one another, but each needs a call.
+fn random_patterns(places: [Place], free: [Place], edit rng: Rng) -> List<List<Place>> {
   var patterns = List<List<Place>>()
   for _ in 0..rng.between(1, 3) {
     pattern = rng.sample(places, rng.between(1, places.size))
     patterns.push(if pattern == free { places } else { pattern })
   }
 
-  words = List<Text>.filled_by(rng.between(places.size - free.size, most_words), n => "word {n}")
-  Game { words, rows, columns, free, patterns }
+  patterns
+}
+
+fn Game.named_patterns(self) -> List<bingo.Pattern> {
+  grid = Grid(@rows, @columns, @free)
+  var patterns = List<bingo.Pattern>()
+  for at, places in @patterns { patterns.push(grid.pattern("{at}", places)) }
+  patterns
 }
 
 fn Game.deal(self, card_count: Int, max_overlap: Int?, edit rng: Rng) -> Deck<Text> {
   grid = Grid(@rows, @columns, @free)
-  var patterns = List<bingo.Pattern>()
-  for at, places in @patterns { patterns.push(grid.pattern("{at}", places)) }
-  bingo.deal(@words, grid, patterns, card_count, edit rng, max_overlap, max_trades: 50)
+  bingo.deal(@words, grid, @named_patterns(), card_count, edit rng, max_overlap, max_trades: 50)
 }
 
 // Returns a deck of the same game whose cards are left to chance, as a user's own might be.
@@ -216,4 +226,140 @@ test "giving cards a chance only moves items within a card, and only to help" (s
   can_win = Set.of(game.sole_wins(deck.cards).map(win => win.card))
   expect can_win.has_all(could_win)
   expect (deck.cards == plain.cards) == (can_win == could_win)
+}
+
+// A prize is the same game with other patterns.
+data ModelPrize { game: Game, earliest: Int, latest: Int }
+data Contest { deck: Deck<Text>, prizes: List<ModelPrize>, one_per_card: Bool }
+
+fn random_contest(edit rng: Rng) -> Contest {
+  game = random_game(5, edit rng)
+  dealt = game.some_deck(4, edit rng)
+  places =
+    List<Place>.filled_by(game.rows * game.columns, at => (at / game.columns, at % game.columns))
+  var prizes = List<ModelPrize>()
+  for at in 0..rng.between(1, 3) {
+    // Most stretches are ones that rising turns can meet, or few contests would have a round.
+    earliest =
+      rng.between(1, if rng.chance(0.7) { min(at + 2, game.words.size) } else { game.words.size })
+    latest = max(rng.between(earliest, 6), rng.between(earliest, 6))
+    patterns = random_patterns(places, game.free, edit rng)
+    prizes.push(ModelPrize { game: Game { ..game, patterns }, earliest, latest })
+  }
+
+  deck = if rng.chance(0.5) { scrambled(dealt, edit rng) } else { dealt }
+  Contest { deck, prizes, one_per_card: rng.chance(0.5) }
+}
+
+fn Contest.real_prizes(self) -> List<bingo.Prize> {
+  @prizes.map(prize => bingo.Prize {
+    patterns: prize.game.named_patterns(),
+    earliest: prize.earliest,
+    latest: prize.latest,
+  })
+}
+
+fn Contest.plan(self, edit rng: Rng) -> bingo.PrizeRound<Text> {
+  bingo.plan_prizes(@deck, @real_prizes(), edit rng, @one_per_card)
+}
+
+// Returns the wins of these calls, up to the first prize that breaks a rule.
+fn Contest.wins(self, calls: [Text]) -> List<Win> {
+  var wins = List<Win>()
+  for prize in @prizes {
+    var first = List<Win>()
+    for turn in 1..=calls.size {
+      for card, squares in @deck.cards {
+        is_out = @one_per_card and wins.any(win => win.card == card)
+        if not is_out and prize.game.has_won(squares, calls[..turn]) {
+          first.push(Win { card, turn })
+        }
+      }
+
+      if not first.is_empty() { break }
+    }
+
+    [win] = first else break
+    if not (prize.earliest <= win.turn <= prize.latest) { break }
+    if wins.any(earlier => earlier.turn >= win.turn) { break }
+    wins.push(win)
+  }
+
+  wins
+}
+
+// Says whether it's one of the cases in which a search has to say that no order exists.
+fn Contest.is_plainly_impossible(self) -> Bool {
+  var turn = 0
+  for at, prize in @prizes {
+    turn += 1
+    while turn < prize.earliest { turn += 1 }
+    if turn > prize.latest or turn > @deck.items.size { return true }
+    if (at == 0 or not @one_per_card)
+        and prize.game.sole_wins(@deck.cards).all(win => win.turn > prize.latest) {
+      return true
+    }
+  }
+
+  @one_per_card and @prizes.size > @deck.cards.size
+}
+
+fn wins_of(round: bingo.PrizeRound<Text>) -> List<Win> {
+  round.wins.map(win => Win { card: win.winner, turn: win.winning_turn })
+}
+
+test "in a small game, prizes are planned exactly when they can be" (seed: Int) {
+  var rng = random.new(seed)
+  contest = random_contest(edit rng)
+  most_placed = all_orders(contest.deck.items).map(calls => contest.wins(calls).size).max() else 0
+  round = contest.plan(edit rng) catch bingo.PrizeError(problem) {
+    match problem {
+      :impossible(prize) => expect most_placed <= prize < contest.prizes.size
+      :not_found(prize) => expect most_placed == prize and not contest.is_plainly_impossible()
+      :no_prizes | :bad_patterns(_, _) | :bad_stretch(_) => expect false
+    }
+
+    return
+  }
+
+  expect round.calls.sorted() == contest.deck.items.sorted()
+  expect round.wins.size == contest.prizes.size and wins_of(round) == contest.wins(round.calls)
+  for at, prize in contest.prizes {
+    expect round.wins[at].finishing_turns
+      == contest.deck.cards.map(card => prize.game.finishing_turn(card, round.calls))
+  }
+}
+
+test "in a small game, the prizes go every way that they can" (seed: Int) {
+  var rng = random.new(seed)
+  contest = random_contest(edit rng)
+  possible = Set.of(
+    all_orders(contest.deck.items)
+      .map(calls => contest.wins(calls))
+      .filter(wins => wins.size == contest.prizes.size)
+  )
+
+  var seen = Set<List<Win>>()
+  for _ in 0..20_000 {
+    if seen == possible { break }
+    _ = seen.add(wins_of(contest.plan(edit rng)))
+  }
+
+  expect seen == possible
+}
+
+test "a claim for a prize gets the first of its patterns that the calls complete" (seed: Int) {
+  var rng = random.new(seed)
+  contest = random_contest(edit rng)
+  called = List<Text>.filled_by(rng.below(6), _ => "word {rng.below(6)}")
+  for at, prize in contest.prizes {
+    for card, squares in contest.deck.cards {
+      first = prize.game.patterns.find_where(places => {
+        Game { ..prize.game, patterns: [places] }.has_won(squares, called)
+      })
+
+      expect bingo.check_prize_claim(contest.deck, contest.real_prizes(), at, card, called)?.name
+        == first.map(position => "{position}")
+    }
+  }
 }
