@@ -232,3 +232,59 @@ test "a failure's message names the prize" {
   expect "{bingo.PrizeError.impossible(2)}" == "no calling order can place prize 2"
   expect "{NoSuchPrize { prize: 3 }}" == "the round has no prize 3"
 }
+
+test "a seed gives the same round again, and another gives another" {
+  deck = deal_balls(75, classic(), 30)
+  round = plan(deck, line_two_lines_and_card(), seed: 7)
+  expect round == plan(deck, line_two_lines_and_card(), seed: 7)
+  expect round.calls != plan(deck, line_two_lines_and_card(), seed: 8).calls
+}
+
+test "chance picks the turns, and the calls around the wins don't give the round away" {
+  deck = deal_balls(30, Grid(3, 3), 4)
+  prizes = [prize(deck.patterns, 6, 9), prize([deck.grid.full_card()], 18, 21)]
+  var rng = random.new(1), timings = Set<List<Size>>(), rises = [0; 30], on_full_card = [0; 30]
+  for _ in 0..600 {
+    round = plan_prizes(deck, prizes, edit rng, one_per_card: true)
+    _ = timings.add(turns(round))
+    for at in 0..29 {
+      rises[at] += Int(round.calls[at] < round.calls[at + 1])
+      on_full_card[at] += Int(deck.cards[winners(round)[1]].has(round.calls[at]))
+    }
+  }
+
+  expect timings.size == 4 * 4
+  expect rises[..29].all(count => 250 <= count <= 350)
+
+  // Eight of the last winner's items are among the 18 or so calls before its win.
+  expect on_full_card[..17].all(count => 150 <= count <= 350)
+}
+
+// The games are too large for the model, and crowded enough that calls have to be exchanged.
+test "in a crowded game, a round that's found keeps the rules" (seed: Int) {
+  var rng = random.new(seed), prizes = List<Prize>(), turn = 0
+  grid = Grid(3, 3, free: if rng.chance(0.5) { [(1, 1)] } else { [] })
+  balls = List<Int>.filled_by(rng.between(20, 30), at => at + 1)
+  deck = bingo.deal(balls, grid, grid.lines(), rng.between(4, 12), edit rng, max_overlap: 9)
+  kinds = [grid.lines(), grid.lines() + [grid.corners()], grid.two_lines(), [grid.full_card()]]
+  for at in 0..4 {
+    turn = min(turn + rng.between(1, 7) + 3 * Int(at == 0), 20)
+    if at == 0 or rng.chance(0.7) { prizes.push(prize(kinds[at], turn, turn + rng.below(3))) }
+  }
+
+  one_per_card = rng.chance(0.7)
+  round = plan_prizes(deck, prizes, edit rng, one_per_card, max_attempts: 3) catch e {
+    expect e is :not_found(_) | :impossible(_)
+    return
+  }
+
+  expect turns(round).is_sorted() and Set.of(turns(round)).size == prizes.size
+  for at, win in round.wins {
+    expect prizes[at].earliest <= win.winning_turn <= prizes[at].latest
+    for card in 0..deck.cards.size {
+      if one_per_card and winners(round)[..at].has(card) { continue }
+      claimed = check_prize_claim(deck, prizes, at, card, round.calls[..win.winning_turn])
+      expect (claimed is not none) == (card == win.winner)
+    }
+  }
+}
