@@ -15,8 +15,8 @@ import ./game/grid as game_grid
 import ./game/layouts { layouts_run_out, make_at_most }
 import ./game/lone_win { can_win_alone, first_winner_can_win_alone }
 import ./game/overlap { is_drawn_from, overlap }
-import ./game/prize as game_prize
-import ./game/prize_round as game_prize_round { play_prizes }
+import ./game/prize as game_prize { has_good_stretch, is_good_prize }
+import ./game/prize_round as game_prize_round { are_finishing_turns, gives_prizes, play_prizes }
 import ./game/round as game_round {
   calls_each_item_once, has_one_first_winner, has_true_finishing_turns,
 }
@@ -25,6 +25,7 @@ import ./search/arranging { Shape, arrange, is_shape }
 import ./search/calling { Stretch, find_calls }
 import ./search/chances { cards_without_chance }
 import ./search/lines { lines_of, winner_has_usable_line }
+import ./search/opening { are_openings }
 import ./search/prize_calls { find_prize_calls }
 import ./search/prize_limits { openings_of }
 import ./search/sets { is_hand }
@@ -351,12 +352,38 @@ pub fn plan_prizes<Item: Key + Copy + Owned>(
   one_per_card: Bool = false,
   max_attempts: Size = 200,
 ) -> PrizeRound<Item> fails PrizeError {
+  claim if succeeds {
+    result.wins.size == prizes.size
+      and gives_prizes(result, deck, prizes, prizes.size, one_per_card)
+  }
+
+  claim if succeeds {
+    result.calls.all_distinct(item => item) and every item in deck.items { result.calls.has(item) }
+  }
+
+  claim if succeeds {
+    every at, win in result.wins {
+      are_finishing_turns(win.finishing_turns, deck, prizes[at].patterns, result.calls)
+    }
+  }
+
+  // No card takes a second prize from the others, if that was asked for.
+  claim if succeeds and one_per_card { result.wins.all_distinct(win => win.winner) }
+
+  // Just bad prizes are refused, and the first is named.
+  claim fails :no_prizes == prizes.is_empty()
+  claim if fails problem { names_first_fault(problem, deck, prizes) }
+  claim if succeeds { are_good_prizes(prizes, deck) }
+
   check_prizes(deck, prizes)
   var openings = openings_of(deck, prizes, one_per_card) catch e { fail :impossible(e.prize) }
 
   // The prizes are added one at a time, so that a search that gives up can say which was too much.
   var calls = List<Size>()
   for last in 0..prizes.size {
+    invariant openings.size == prizes.size and are_openings(openings, deck.items.size)
+    invariant every number in calls { number < deck.items.size }
+
     calls = find_prize_calls(
       edit openings[..last + 1],
       deck.items.size,
@@ -372,10 +399,37 @@ pub fn plan_prizes<Item: Key + Copy + Owned>(
 }
 
 fn check_prizes<Item: Key + Copy + Owned>(deck: Deck<Item>, prizes: [Prize]) fails PrizeError {
+  claim succeeds == (prizes.size > 0 and are_good_prizes(prizes, deck))
+  claim fails :no_prizes == prizes.is_empty()
+  claim if fails problem {
+    names_first_fault(problem, deck, prizes) and problem is not :impossible(_) | :not_found(_)
+  }
+
   if prizes.is_empty() { fail :no_prizes }
   for at, prize in prizes {
     game_deck.check_patterns(deck.grid, prize.patterns) catch e { fail :bad_patterns(at, e) }
     if not (1 <= prize.earliest <= min(prize.latest, deck.items.size)) { fail :bad_stretch(at) }
+  }
+}
+
+spec fn are_good_prizes<Item: Key + Copy + Owned>(prizes: [Prize], deck: Deck<Item>) -> Bool {
+  every prize in prizes { is_good_prize(prize, deck.grid, deck.items.size) }
+}
+
+spec fn names_first_fault<Item: Key + Copy + Owned>(
+  problem: PrizeError,
+  deck: Deck<Item>,
+  prizes: [Prize],
+) -> Bool {
+  match problem {
+    :no_prizes => prizes.size == 0
+    :bad_patterns(at, fault) => at < prizes.size
+      and are_good_prizes(prizes[..at], deck)
+      and game_deck.is_pattern_fault(fault, prizes[at].patterns, deck.grid)
+    :bad_stretch(at) => at < prizes.size
+      and are_good_prizes(prizes[..at], deck)
+      and not has_good_stretch(prizes[at], deck.items.size)
+    :impossible(at) | :not_found(at) => at < prizes.size and are_good_prizes(prizes, deck)
   }
 }
 

@@ -100,6 +100,7 @@ pub fn with_patterns<Item: Key + Copy + Owned>(
   patterns: [Pattern],
 ) -> Deck<Item> {
   proved require are_good_patterns(patterns, deck.grid)
+  claim result.items == deck.items and result.cards == deck.cards and result.patterns == patterns
 
   Deck { ..deck, patterns }
 }

@@ -152,10 +152,34 @@ pub fn Grid.lines(self) -> List<Pattern> {
 // Returns a pattern for each pair of the usual lines, which may cross. A grid with one line has
 // none.
 pub fn Grid.two_lines(self) -> List<Pattern> {
+  spec usual = @lines()
+
+  claim 2 * result.size == usual.size * (usual.size - 1) and every pair in result { @fits(pair) }
+  claim every a in 0..usual.size {
+    every b in a + 1..usual.size { has_join(result, usual[a], usual[b]) }
+  }
+
+  claim every pair in result { joins_two_of(pair, usual) }
+
   lines = @lines()
   var pairs = List<Pattern>()
   for at, first in lines {
-    for second in lines[at + 1..] {
+    invariant 2 * pairs.size == at * (2 * lines.size - at - 1)
+    invariant every pair in pairs { @fits(pair) and joins_two_of(pair, lines) }
+    invariant every a in 0..at {
+      every b in a + 1..lines.size { has_join(pairs, lines[a], lines[b]) }
+    }
+
+    for other in at + 1..lines.size {
+      invariant 2 * pairs.size == at * (2 * lines.size - at - 1) + 2 * (other - at - 1)
+      invariant every pair in pairs { @fits(pair) and joins_two_of(pair, lines) }
+      invariant every a in 0..at {
+        every b in a + 1..lines.size { has_join(pairs, lines[a], lines[b]) }
+      }
+
+      invariant every b in at + 1..other { has_join(pairs, first, lines[b]) }
+
+      second = lines[other]
       pairs.push(@pattern_of("{first.name} and {second.name}", first.squares + second.squares))
     }
   }
@@ -216,6 +240,22 @@ spec fn Grid.is_line(self, pattern: Pattern, start: Place, step: Place, length: 
     pattern.squares.has(square) == any i in 0..length {
       square == (start.0 + i * step.0) * @columns + start.1 + i * step.1
     }
+  }
+}
+
+spec fn joins(pair: Pattern, first: Pattern, second: Pattern) -> Bool {
+  every square: Size {
+    pair.squares.has(square) == (first.squares.has(square) or second.squares.has(square))
+  }
+}
+
+spec fn has_join(pairs: [Pattern], first: Pattern, second: Pattern) -> Bool {
+  any pair in pairs { joins(pair, first, second) }
+}
+
+spec fn joins_two_of(pair: Pattern, lines: [Pattern]) -> Bool {
+  any a in 0..lines.size {
+    any b in a + 1..lines.size { joins(pair, lines[a], lines[b]) }
   }
 }
 

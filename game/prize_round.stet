@@ -2,8 +2,9 @@
 
 must not panic
 
-import ./card { finishing_turns }
+import ./card { completes, finishing_turns, has_won }
 import ./deck { Deck, are_good_patterns }
+import ./grid { Pattern }
 import ./prize { Prize }
 import ./round { has_each_item_once }
 
@@ -23,16 +24,32 @@ pub fn play_prizes<Item: Key + Copy + Owned>(
   take calls: List<Item>,
 ) -> PrizeRound<Item>? {
   proved require every prize in prizes { are_good_patterns(prize.patterns, deck.grid) }
+  claim if result is some(round) {
+    round.calls.all_distinct(item => item) and every item in deck.items { round.calls.has(item) }
+  }
+
+  claim if result is some(round) {
+    round.wins.size == prizes.size and gives_prizes(round, deck, prizes, prizes.size, one_per_card)
+  }
+
+  claim if result is some(round) {
+    every at, win in round.wins {
+      are_finishing_turns(win.finishing_turns, deck, prizes[at].patterns, round.calls)
+    }
+  }
 
   if not has_each_item_once(calls, deck.items) { return none }
   var wins = List<Win>()
-  for prize in prizes {
-    turns = finishing_turns(deck.cards, prize.patterns, calls)
-      .map(turn => turn else panic("every item is called"))
-    out_of_play = if one_per_card { wins.map(win => win.winner) } else { List<Size>() }
-    win = try sole_win(turns, out_of_play)
+  for done, prize in prizes {
+    invariant wins.size == done and every at, win in wins {
+      are_finishing_turns(win.finishing_turns, deck, prizes[at].patterns, calls)
+        and is_first_win(win, deck, prizes[at].patterns, calls, wins[..at], one_per_card)
+        and is_in_time(win, prizes[at], wins[..at])
+    }
+
+    win = try first_win(deck, prize.patterns, calls, wins, one_per_card)
     if not (prize.earliest <= win.winning_turn <= prize.latest) { return none }
-    if wins.last() is some(before) and before.winning_turn >= win.winning_turn { return none }
+    if wins.any(before => before.winning_turn >= win.winning_turn) { return none }
     wins.push(win)
   }
 
@@ -40,9 +57,113 @@ pub fn play_prizes<Item: Key + Copy + Owned>(
 }
 
 // Returns none unless one card in play finishes before all the others in play.
-fn sole_win(take turns: List<Size>, out_of_play: [Size]) -> Win? {
-  in_play = List<Size>.filled_by(turns.size, card => card).filter(card => not out_of_play.has(card))
+fn first_win<Item: Key + Copy + Owned>(
+  deck: Deck<Item>,
+  patterns: [Pattern],
+  calls: [Item],
+  earlier: [Win],
+  one_per_card: Bool,
+) -> Win? {
+  proved require are_good_patterns(patterns, deck.grid)
+  proved require every item in deck.items { calls.has(item) }
+  claim if result is some(win) {
+    are_finishing_turns(win.finishing_turns, deck, patterns, calls)
+  }
+
+  claim if result is some(win) {
+    is_first_win(win, deck, patterns, calls, earlier, one_per_card)
+  }
+
+  prove every card in deck.cards { has_won(card, patterns, calls[..calls.size]) } by {
+    prove completes(card, patterns[0], calls)
+  }
+
+  turns = finishing_turns(deck.cards, patterns, calls)
+    .map(turn => turn else panic("every item is called"))
+  prove are_finishing_turns(turns, deck, patterns, calls)
+  winner = try sole_first(turns, earlier, one_per_card)
+  Win { winner, winning_turn: turns[winner], finishing_turns: turns }
+}
+
+fn sole_first(turns: [Size], earlier: [Win], one_per_card: Bool) -> Size? {
+  claim if result is some(winner) {
+    winner < turns.size
+      and is_in_play(winner, earlier, one_per_card)
+      and every card, turn in turns {
+        if card != winner and is_in_play(card, earlier, one_per_card) { turn > turns[winner] }
+      }
+  }
+
+  in_play = List<Size>
+    .filled_by(turns.size, card => card)
+    .filter(card => not one_per_card or earlier.all(win => win.winner != card))
   winner = try in_play.min_by(card => turns[card])
   if in_play.any(card => card != winner and turns[card] == turns[winner]) { return none }
-  Win { winner, winning_turn: turns[winner], finishing_turns: turns }
+  winner
+}
+
+// The round keeps the rules for the first `count` prizes.
+pub spec fn gives_prizes<Item: Key + Copy + Owned>(
+  round: PrizeRound<Item>,
+  deck: Deck<Item>,
+  prizes: [Prize],
+  count: Int,
+  one_per_card: Bool,
+) -> Bool {
+  round.calls.size == deck.items.size
+    and count <= min(prizes.size, round.wins.size)
+    and every at in 0..count {
+      is_first_win(
+        round.wins[at],
+        deck,
+        prizes[at].patterns,
+        round.calls,
+        round.wins[..at],
+        one_per_card,
+      ) and is_in_time(round.wins[at], prizes[at], round.wins[..at])
+    }
+}
+
+// No card in play has won before the winning turn, and on that turn just the winner has.
+pub spec fn is_first_win<Item: Key + Copy + Owned>(
+  win: Win,
+  deck: Deck<Item>,
+  patterns: [Pattern],
+  calls: [Item],
+  earlier: [Win],
+  one_per_card: Bool,
+) -> Bool {
+  win.winner < deck.cards.size
+    and is_in_play(win.winner, earlier, one_per_card)
+    and win.winning_turn <= calls.size
+    and every i, card in deck.cards {
+      if is_in_play(i, earlier, one_per_card) {
+        every turn in 0..=win.winning_turn {
+          has_won(card, patterns, calls[..turn]) == (i == win.winner and turn == win.winning_turn)
+        }
+      }
+    }
+}
+
+pub spec fn is_in_play(card: Int, earlier: [Win], one_per_card: Bool) -> Bool {
+  not one_per_card or every win in earlier { win.winner != card }
+}
+
+pub spec fn is_in_time(win: Win, prize: Prize, earlier: [Win]) -> Bool {
+  prize.earliest <= win.winning_turn <= prize.latest
+    and every before in earlier { before.winning_turn < win.winning_turn }
+}
+
+// Each card has won from its finishing turn on, and not before.
+pub spec fn are_finishing_turns<Item: Key + Copy + Owned>(
+  turns: [Size],
+  deck: Deck<Item>,
+  patterns: [Pattern],
+  calls: [Item],
+) -> Bool {
+  turns.size == deck.cards.size and every i, card in deck.cards {
+    turns[i] <= calls.size and every turn in 0..=calls.size {
+      has_won(card, patterns, calls[..turn]) == (turn >= turns[i])
+    }
+  }
 }

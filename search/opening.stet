@@ -8,6 +8,7 @@ import ./calling { Stretch }
 import ./hands { numbers }
 import ./lines { Line, is_line }
 import ./safe_calls { Choice }
+import ./sets { is_set_of }
 
 // How many lines are tried as a prize's win. After that, it's better to start again.
 const max_tries = 100
@@ -30,9 +31,18 @@ pub type Opening {
   is_needed: List<Bool>,
   is_barred: List<Bool>,
 }
+  claim 1 <= @stretch.earliest <= @stretch.latest <= @item_count
+  claim @is_needed.size == @item_count and @is_barred.size == @item_count
+  claim @choice.is_called.size == @item_count + @lines.size and @choice.traps.size == @lines.size
+  claim @item_count <= @choice.danger.size
+  claim every line in @lines { is_set_of(line.items, @item_count) }
+  claim every line in @excused { line < @lines.size }
 
 pub fn Opening.new(take lines: List<Line>, item_count: Size, stretch: Stretch) -> Opening {
   proved require every line in lines { is_line(line, item_count) }
+  proved require 1 <= stretch.earliest <= stretch.latest <= item_count
+  proved require item_count <= Size.max_items()
+  claim result.item_count == item_count
 
   traps = List.filled_by(lines.size, at => lines[at].items + [Size(item_count + at)])
   choice = Choice(traps, item_count + lines.size)
@@ -54,26 +64,40 @@ pub fn Opening.is_short(self) -> Bool { @turn() < @stretch.earliest }
 
 // Returns about how many steps it takes to look at each item, and to exchange one for another.
 pub fn Opening.exchange_steps(self) -> Int {
-  @item_count + 3 * @choice.traps_with[..@item_count].sum(lines => lines.size) / @item_count
+  claim result >= 1
+
+  most_lines = @choice.traps_with[..@item_count].map(lines => lines.size).max() else 0
+  @item_count + 3 * most_lines
 }
 
-pub fn Opening.has(self, item: Size) -> Bool { @choice.is_called[item] }
+pub fn Opening.has(self, item: Size) -> Bool {
+  require item < @item_count
+
+  @choice.is_called[item]
+}
 
 // Returns false if the item would complete a line.
 pub fn Opening.call(edit self, item: Size) -> Bool {
-  if @has(item) { return true }
-  if @choice.danger[item] != 0 { return false }
-  @choice.call(item)
-  true
+  proved require item < @item_count
+  claim @has_lines_of(old self) and @excused == old @excused
+
+  @choice.call_if_safe(item)
 }
 
 pub fn Opening.drop_call(edit self, item: Size) {
-  if @has(item) { @choice.drop_call(item) }
+  proved require item < @item_count
+  claim @has_lines_of(old self) and @excused == old @excused
+
+  @choice.drop_if_called(item)
 }
 
 // Starts afresh, with just the items of the earlier prizes' targets and of a new one, which is
 // picked at random. Returns none if it finds no line that can win alone after those.
 pub fn Opening.aim(edit self, earlier: [Target], one_per_card: Bool, edit rng: Rng) -> Target? {
+  proved require every target in earlier { is_target(target, @item_count) }
+  claim @item_count == old @item_count
+  claim if result is some(target) { is_target(target, @item_count) }
+
   for item in 0..@item_count { @drop_call(item) }
   @stop_excusing(0)
 
@@ -88,9 +112,18 @@ pub fn Opening.aim(edit self, earlier: [Target], one_per_card: Bool, edit rng: R
     if not @call_all(target.line.items) { return none }
   }
 
-  var hopeful = numbers(@lines.size).filter(line => is_in_play[line] and @may_win(line))
+  var hopeful = List<Size>()
+  for line in 0..@lines.size {
+    invariant every at in hopeful { at < @lines.size }
+
+    if is_in_play[line] and @may_win(line) { hopeful.push(line) }
+  }
+
   rng.shuffle(edit hopeful)
-  for line in hopeful.first_items(max_tries) {
+  hopeful.truncate(max_tries)
+  for line in hopeful {
+    invariant @item_count == old @item_count and every at in hopeful { at < @lines.size }
+
     target = @try_to_win(line, edit rng) else continue
     @is_needed = List.filled_by(@item_count, item => @has(item))
     @is_barred = List.filled_by(@item_count, item => {
@@ -105,12 +138,18 @@ pub fn Opening.aim(edit self, earlier: [Target], one_per_card: Bool, edit rng: R
 
 // The line has to fit by the latest turn, and only its winning call may complete another.
 fn Opening.may_win(self, line: Size) -> Bool {
+  proved require line < @lines.size
+
   @turn() + @choice.uncalled[line] <= @stretch.latest
     and @lines[line].items.count(item => @choice.danger[item] > 0) <= 1
 }
 
 // Calls the rest of a line, or changes nothing if another card would win by then.
 fn Opening.try_to_win(edit self, at: Size, edit rng: Rng) -> Target? {
+  proved require at < @lines.size
+  claim @has_lines_of(old self)
+  claim if result is some(target) { is_target(target, @item_count) }
+
   line = copy @lines[at]
   var missing = line.items.filter(item => not @has(item))
   rng.shuffle(edit missing)
@@ -129,6 +168,9 @@ fn Opening.try_to_win(edit self, at: Size, edit rng: Rng) -> Target? {
 }
 
 fn Opening.call_all(edit self, items: [Size]) -> Bool {
+  proved require every item in items { item < @item_count }
+  claim @has_lines_of(old self) and @excused == old @excused
+
   for item in items {
     if not @call(item) { return false }
   }
@@ -137,20 +179,34 @@ fn Opening.call_all(edit self, items: [Size]) -> Bool {
 }
 
 fn Opening.excuse(edit self, line: Size) {
-  @drop_call(@item_count + line)
+  proved require line < @lines.size
+  claim @has_lines_of(old self) and @excused.size > old @excused.size
+
+  @choice.drop_if_called(@item_count + line)
   @excused.push(line)
 }
 
 // Leaves only the lines that were excused first. None of the others may be complete.
 fn Opening.stop_excusing(edit self, kept: Size) {
-  for line in @excused.split_off(kept) { _ = @call(@item_count + line) }
+  proved require kept <= @excused.size
+  claim @has_lines_of(old self)
+
+  for line in @excused.split_off(kept) { _ = @choice.call_if_safe(@item_count + line) }
 }
 
 // Keeps an item for a later prize's winning call.
-pub fn Opening.bar(edit self, item: Size) { @is_barred[item] = true }
+pub fn Opening.bar(edit self, item: Size) {
+  proved require item < @item_count
+  claim @item_count == old @item_count
+
+  @is_barred[item] = true
+}
 
 // Returns how many obstacles there are to having the item, or none if it's barred.
 pub fn Opening.cost(self, item: Size) -> Int? {
+  proved require item < @item_count
+  claim if result is some(cost) { 0 <= cost <= 1 << 60 }
+
   if @has(item) { return 0 }
   if @is_barred[item] { return none }
   @choice.danger[item] + Int(@turn() >= @stretch.latest)
@@ -159,6 +215,9 @@ pub fn Opening.cost(self, item: Size) -> Int? {
 // Returns calls of which one has to be dropped to make way for the item. They're those of a line
 // that lacks only the item, or all of them if the stretch has no turn left.
 pub fn Opening.obstacle(self, item: Size) -> List<Size> {
+  proved require item < @item_count
+  claim every other in result { other < @item_count }
+
   if @has(item) { return [] }
   calls = match @choice.traps_with[item].first_where(line => @choice.uncalled[line] == 1) {
     some(line) => @lines[line].items
@@ -166,4 +225,16 @@ pub fn Opening.obstacle(self, item: Size) -> List<Size> {
   }
 
   calls.filter(other => @has(other) and not @is_needed[other])
+}
+
+spec fn Opening.has_lines_of(self, other: Opening) -> Bool {
+  @item_count == other.item_count and @lines == other.lines
+}
+
+pub spec fn is_target(target: Target, item_count: Int) -> Bool {
+  target.winning_call < item_count and is_set_of(target.line.items, item_count)
+}
+
+pub spec fn are_openings(openings: [Opening], item_count: Int) -> Bool {
+  every opening in openings { opening.item_count == item_count }
 }

@@ -3,11 +3,11 @@
 must not panic
 
 import ../game/deck { Deck, with_patterns }
-import ../game/prize { Prize }
+import ../game/prize { Prize, is_good_prize }
 import ./calling { Stretch }
 import ./line_index { LineIndex }
-import ./lines { Line, lines_of }
-import ./opening { Opening }
+import ./lines { Line, is_lone, lines_of }
+import ./opening { Opening, are_openings }
 
 // No order gives this prize and those before it.
 pub data OutOfReach { prize: Size }
@@ -19,8 +19,18 @@ pub fn openings_of<Item: Key + Copy + Owned>(
   prizes: [Prize],
   one_per_card: Bool,
 ) -> List<Opening> fails OutOfReach {
+  proved require every prize in prizes { is_good_prize(prize, deck.grid, deck.items.size) }
+  claim if succeeds {
+    result.size == prizes.size and are_openings(result, deck.items.size)
+  }
+
+  claim if fails e { e.prize < prizes.size }
+
   var openings = List<Opening>(), earliest = 0
   for at, prize in prizes {
+    invariant openings.size == at and are_openings(openings, deck.items.size)
+    invariant 0 <= earliest <= deck.items.size
+
     earliest = max(prize.earliest, earliest + 1)
     latest = min(prize.latest, deck.items.size)
     if earliest > latest or (one_per_card and at >= deck.cards.size) {
@@ -40,6 +50,11 @@ pub fn openings_of<Item: Key + Copy + Owned>(
 
 // A line's rivals only rule it out if they're sure to be in play.
 fn can_be_won(lines: [Line], latest: Size, all_in_play: Bool) -> Bool {
+  proved require every line in lines { line.items.size > 0 }
+  claim result == any line in lines {
+    line.items.size <= latest and (not all_in_play or is_lone(line, lines))
+  }
+
   if not all_in_play { return lines.any(line => line.items.size <= latest) }
   index = LineIndex(lines)
   lines.any(line => line.items.size <= latest and index.is_lone(line))

@@ -105,7 +105,25 @@ fn Choice.fill(edit self, candidates: [Size], wanted: Size) {
   }
 }
 
-pub fn Choice.call(edit self, item: Size) {
+// Says whether the item is now called.
+pub fn Choice.call_if_safe(edit self, item: Size) -> Bool {
+  proved require item < @is_called.size
+  claim @traps.size == old @traps.size and @is_called.size == old @is_called.size
+
+  if @is_called[item] { return true }
+  if @danger[item] != 0 { return false }
+  @call(item)
+  true
+}
+
+pub fn Choice.drop_if_called(edit self, item: Size) {
+  proved require item < @is_called.size
+  claim @traps.size == old @traps.size and @is_called.size == old @is_called.size
+
+  if @is_called[item] { @drop_call(item) }
+}
+
+fn Choice.call(edit self, item: Size) {
   proved require item < @is_called.size and not @is_called[item] and @danger[item] == 0
   claim @has_traps_of(old self)
 
@@ -126,7 +144,7 @@ pub fn Choice.call(edit self, item: Size) {
   }
 }
 
-pub fn Choice.drop_call(edit self, item: Size) {
+fn Choice.drop_call(edit self, item: Size) {
   proved require item < @is_called.size and @is_called[item]
   claim @has_traps_of(old self) and @is_called == (old @is_called).with_item_at(item, false)
   claim every position, count in @uncalled {
