@@ -16,7 +16,9 @@ import ./game/layouts { layouts_run_out, make_at_most }
 import ./game/lone_win { can_win_alone, first_winner_can_win_alone }
 import ./game/overlap { is_drawn_from, overlap }
 import ./game/prize as game_prize { has_good_stretch, is_good_prize }
-import ./game/prize_round as game_prize_round { are_finishing_turns, gives_prizes, play_prizes }
+import ./game/prize_round as game_prize_round {
+  are_finishing_turns, gives_prizes, is_out_of_reach, play_prizes,
+}
 import ./game/round as game_round {
   calls_each_item_once, has_one_first_winner, has_true_finishing_turns,
 }
@@ -374,6 +376,9 @@ pub fn plan_prizes<Item: Key + Copy + Owned>(
   claim fails :no_prizes == prizes.is_empty()
   claim if fails problem { names_first_fault(problem, deck, prizes) }
   claim if succeeds { are_good_prizes(prizes, deck) }
+
+  // If it says that no order exists, none does.
+  claim if fails :impossible(prize) { is_out_of_reach(deck, prizes, prize, one_per_card) }
 
   check_prizes(deck, prizes)
   var openings = openings_of(deck, prizes, one_per_card) catch e { fail :impossible(e.prize) }

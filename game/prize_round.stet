@@ -154,6 +154,18 @@ pub spec fn is_in_time(win: Win, prize: Prize, earlier: [Win]) -> Bool {
     and every before in earlier { before.winning_turn < win.winning_turn }
 }
 
+// No calling order gives the prize at `last` and those before it.
+pub spec fn is_out_of_reach<Item: Key + Copy + Owned>(
+  deck: Deck<Item>,
+  prizes: [Prize],
+  last: Int,
+  one_per_card: Bool,
+) -> Bool {
+  every round: PrizeRound<Item> {
+    not gives_prizes(round, deck, prizes, last + 1, one_per_card)
+  }
+}
+
 // Each card has won from its finishing turn on, and not before.
 pub spec fn are_finishing_turns<Item: Key + Copy + Owned>(
   turns: [Size],

@@ -170,6 +170,36 @@ pub proof fn winner_has_lone_line<Item: Key + Copy + Owned>(
   prove any line in lines { is_complete(line, deck.items, called) }
 }
 
+// A card that has won has a line that's no longer than the calls. It's a lone one if no other card
+// has won.
+pub proof fn winner_has_short_line<Item: Key + Copy + Owned>(
+  deck: Deck<Item>,
+  lines: [Line],
+  card: Size,
+  called: [Item],
+) {
+  require are_lines_of(lines, deck), card < deck.cards.size
+  require has_won(deck.cards[card], deck.patterns, called)
+  claim any line in lines {
+    line.items.size <= called.size
+      and if is_only_winner(deck, card, called) { is_lone(line, lines) }
+  }
+
+  prove every line in lines {
+    if is_complete(line, deck.items, called) {
+      has_won(deck.cards[line.card], deck.patterns, called)
+    }
+  }
+
+  prove any line in lines { line.card == card and is_complete(line, deck.items, called) }
+
+  if lines.first_where(line => line.card == card and is_complete(line, deck.items, called))
+      is some(won) {
+    pigeonhole(won.items, number => deck.items[number], called)
+    prove if is_only_winner(deck, card, called) { is_lone(won, lines) }
+  }
+}
+
 // A lone line's card wins alone if that line's items are called first.
 pub proof fn lone_line_wins<Item: Key + Copy + Owned>(deck: Deck<Item>, lines: [Line], line: Line) {
   require are_lines_of(lines, deck), lines.has(line), is_lone(line, lines)
