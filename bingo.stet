@@ -386,9 +386,6 @@ pub fn plan_prizes<Item: Key + Copy + Owned>(
   // The prizes are added one at a time, so that a search that gives up can say which was too much.
   var calls = List<Size>()
   for last in 0..prizes.size {
-    invariant openings.size == prizes.size and are_openings(openings, deck.items.size)
-    invariant every number in calls { number < deck.items.size }
-
     calls = find_prize_calls(
       edit openings[..last + 1],
       deck.items.size,

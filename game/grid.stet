@@ -164,19 +164,9 @@ pub fn Grid.two_lines(self) -> List<Pattern> {
   lines = @lines()
   var pairs = List<Pattern>()
   for at, first in lines {
-    invariant 2 * pairs.size == at * (2 * lines.size - at - 1)
-    invariant every pair in pairs { @fits(pair) and joins_two_of(pair, lines) }
-    invariant every a in 0..at {
-      every b in a + 1..lines.size { has_join(pairs, lines[a], lines[b]) }
-    }
-
     for other in at + 1..lines.size {
       invariant 2 * pairs.size == at * (2 * lines.size - at - 1) + 2 * (other - at - 1)
       invariant every pair in pairs { @fits(pair) and joins_two_of(pair, lines) }
-      invariant every a in 0..at {
-        every b in a + 1..lines.size { has_join(pairs, lines[a], lines[b]) }
-      }
-
       invariant every b in at + 1..other { has_join(pairs, first, lines[b]) }
 
       second = lines[other]

@@ -74,13 +74,8 @@ fn first_win<Item: Key + Copy + Owned>(
     is_first_win(win, deck, patterns, calls, earlier, one_per_card)
   }
 
-  prove every card in deck.cards { has_won(card, patterns, calls[..calls.size]) } by {
-    prove completes(card, patterns[0], calls)
-  }
-
   turns = finishing_turns(deck.cards, patterns, calls)
     .map(turn => turn else panic("every item is called"))
-  prove are_finishing_turns(turns, deck, patterns, calls)
   winner = try sole_first(turns, earlier, one_per_card)
   Win { winner, winning_turn: turns[winner], finishing_turns: turns }
 }

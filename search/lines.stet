@@ -191,8 +191,6 @@ pub proof fn winner_has_short_line<Item: Key + Copy + Owned>(
     }
   }
 
-  prove any line in lines { line.card == card and is_complete(line, deck.items, called) }
-
   if lines.first_where(line => line.card == card and is_complete(line, deck.items, called))
       is some(won) {
     pigeonhole(won.items, number => deck.items[number], called)

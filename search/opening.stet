@@ -122,8 +122,6 @@ pub fn Opening.aim(edit self, earlier: [Target], one_per_card: Bool, edit rng: R
   rng.shuffle(edit hopeful)
   hopeful.truncate(max_tries)
   for line in hopeful {
-    invariant @item_count == old @item_count and every at in hopeful { at < @lines.size }
-
     target = @try_to_win(line, edit rng) else continue
     @is_needed = List.filled_by(@item_count, item => @has(item))
     @is_barred = List.filled_by(@item_count, item => {

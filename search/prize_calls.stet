@@ -35,11 +35,8 @@ pub fn find_prize_calls(
 
   steps = max(min(card_count, most_steps / steps_per_card) * steps_per_card, least_steps)
   steps_each = openings.sum(opening => i128(opening.exchange_steps()))
-  prove steps_each >= openings.size
   exchanges = Int(min(max_exchanges, steps / steps_each + 1))
   for _ in 0..max_attempts {
-    invariant are_openings(openings, item_count)
-
     targets = pick_targets(edit openings, item_count, one_per_card, edit rng) else continue
     fill(edit openings, item_count, edit rng)
     if reach_stretches(edit openings, item_count, exchanges, edit rng) {
@@ -65,7 +62,6 @@ fn pick_targets(
   var targets = List<Target>()
   for prize in 0..openings.size {
     invariant targets.size == prize and every target in targets { is_target(target, item_count) }
-    invariant are_openings(openings, item_count)
 
     target = try openings[prize].aim(targets, one_per_card, edit rng)
     if prize > 0 { openings[prize - 1].bar(target.winning_call) }
@@ -84,15 +80,12 @@ fn fill(edit openings: [Opening], item_count: Size, edit rng: Rng) {
   var candidates = numbers(item_count)
   for prize in reverse 0..openings.size {
     invariant every item in candidates { item < item_count }
-    invariant are_openings(openings, item_count)
 
     edit opening = openings[prize]
     latest = min(opening.stretch.latest, candidates.size - Int(prize + 1 < openings.size))
     wanted = rng.between(min(max(opening.stretch.earliest, opening.turn()), latest), latest)
     rng.shuffle(edit candidates)
     for item in candidates {
-      invariant opening.item_count == item_count
-
       if opening.turn() < wanted and opening.cost(item) == 0 { _ = opening.call(item) }
     }
 
@@ -112,8 +105,6 @@ fn reach_stretches(
 
   var dropped = List<Size>()
   for _ in 0..exchanges {
-    invariant are_openings(openings, item_count)
-
     short = openings.find_where(opening => opening.is_short()) else return true
     item = easiest_call(openings[short..], item_count, dropped, edit rng) else return false
     dropped = force_call(edit openings, item_count, short, item, edit rng)
@@ -146,12 +137,7 @@ fn total_cost(openings: [Opening], item: Size) -> i128? {
   proved require every opening in openings { item < opening.item_count }
 
   var total: i128 = 0
-  for done, opening in openings {
-    invariant 0 <= total <= done * (1 << 60)
-
-    total += try opening.cost(item)
-  }
-
+  for opening in openings { total += try opening.cost(item) }
   total
 }
 
@@ -171,15 +157,8 @@ fn force_call(
     invariant are_openings(openings, item_count)
 
     for _ in 0..(openings[prize].cost(item) else return dropped) {
-      invariant are_openings(openings, item_count)
-
       other = call_to_drop(openings[prize].obstacle(item), openings[short], edit rng) else break
-      for earlier in 0..prize + 1 {
-        invariant are_openings(openings, item_count)
-
-        openings[earlier].drop_call(other)
-      }
-
+      for earlier in 0..prize + 1 { openings[earlier].drop_call(other) }
       dropped.push(other)
     }
 

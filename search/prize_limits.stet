@@ -3,7 +3,6 @@
 must not panic
 
 import ../game/deck { Deck, with_patterns }
-import ../game/card { has_won }
 import ../game/lone_win { is_only_winner }
 import ../game/prize { Prize, is_good_prize }
 import ../game/prize_round { PrizeRound, gives_prizes, is_first_win, is_out_of_reach }
@@ -33,15 +32,12 @@ pub fn openings_of<Item: Key + Copy + Owned>(
 
   var openings = List<Opening>(), earliest = 0
   for at, prize in prizes {
-    invariant openings.size == at and are_openings(openings, deck.items.size)
-    invariant 0 <= earliest <= deck.items.size
     invariant if at == 0 {
       earliest == 0
     } else {
       is_never_before(earliest, deck, prizes, at - 1, one_per_card)
     }
 
-    proof turns_rise(earliest, deck, prizes, at, one_per_card)
     earliest = max(prize.earliest, earliest + 1)
     latest = min(prize.latest, deck.items.size)
     if earliest > latest { fail OutOfReach { prize: at } }
@@ -94,32 +90,6 @@ spec fn is_never_before<Item: Key + Copy + Owned>(
   }
 }
 
-proof fn turns_rise<Item: Key + Copy + Owned>(
-  turn: Int,
-  deck: Deck<Item>,
-  prizes: [Prize],
-  at: Size,
-  one_per_card: Bool,
-) {
-  require at < prizes.size, prizes[at].earliest >= 1
-  require if at == 0 {
-    turn == 0
-  } else {
-    is_never_before(turn, deck, prizes, at - 1, one_per_card)
-  }
-
-  claim is_never_before(max(prizes[at].earliest, turn + 1), deck, prizes, at, one_per_card)
-
-  prove every round: PrizeRound<Item> {
-    if at > 0 and gives_prizes(round, deck, prizes, at + 1, one_per_card) {
-      turn < round.wins[at].winning_turn
-    }
-  } by {
-    prove gives_prizes(round, deck, prizes, at, one_per_card)
-    prove round.wins[..at][at - 1].winning_turn < round.wins[at].winning_turn
-  }
-}
-
 proof fn cards_run_out<Item: Key + Copy + Owned>(deck: Deck<Item>, prizes: [Prize], at: Size) {
   require at >= deck.cards.size
   claim is_out_of_reach(deck, prizes, at, true)
@@ -127,7 +97,6 @@ proof fn cards_run_out<Item: Key + Copy + Owned>(deck: Deck<Item>, prizes: [Priz
   prove every round: PrizeRound<Item> {
     if gives_prizes(round, deck, prizes, at + 1, true) { at + 1 <= deck.cards.size }
   } by {
-    prove round.wins[..at + 1].all_distinct(win => win.winner)
     pigeonhole_in_range(round.wins[..at + 1], win => win.winner, 0, deck.cards.size)
   }
 }
@@ -157,9 +126,6 @@ proof fn needs_line<Item: Key + Copy + Owned>(
   } by {
     win = round.wins[at]
     called = round.calls[..win.winning_turn]
-    prove is_first_win(win, deck, game.patterns, round.calls, round.wins[..at], one_per_card)
-    prove has_won(game.cards[win.winner], game.patterns, called)
-    prove if all_in_play { is_only_winner(game, win.winner, called) }
     winner_has_short_line(game, lines, win.winner, called)
   }
 }
