@@ -1,7 +1,7 @@
 // A set of cards for one game, and the rules that every such set keeps.
 
 import ./card { Card, completed_pattern, completes, finishing_turns, has_won, is_by, stay_within }
-import ./grid { Grid, Pattern }
+import ./grid { Grid, Pattern, is_made_for }
 import ./overlap { is_drawn_from, largest_overlap, overlap, some_two_share }
 
 // `overlap` is the most items that any two of the cards share.
@@ -210,7 +210,7 @@ pub spec fn is_good_setup<Item: Exact>(items: [Item], grid: Grid, patterns: [Pat
 
 pub spec fn are_good_patterns(patterns: [Pattern], grid: Grid) -> Bool {
   patterns.size > 0
-    and every pattern in patterns { grid.fits(pattern) and needs_call(pattern, grid) }
+    and every pattern in patterns { is_made_for(pattern, grid) and needs_call(pattern, grid) }
 }
 
 pub spec fn is_setup_fault<Item: Exact>(

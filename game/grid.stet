@@ -224,6 +224,12 @@ fn Grid.pattern_of(self, name: Str, take squares: List<Size>) -> Pattern {
   Pattern { name, squares, rows: @rows, columns: @columns }
 }
 
+// This is what `fits` says. If a `proved require` called that ordinary function, a user's release
+// couldn't prove the guards that rely on it.
+pub spec fn is_made_for(pattern: Pattern, grid: Grid) -> Bool {
+  pattern.rows == grid.rows and pattern.columns == grid.columns
+}
+
 // The pattern has just the `length` places that begin at `start`, and are each a `step` further on.
 spec fn Grid.is_line(self, pattern: Pattern, start: Place, step: Place, length: Int) -> Bool {
   every square: Size {

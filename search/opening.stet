@@ -41,7 +41,7 @@ pub type Opening {
 pub fn Opening.new(take lines: List<Line>, item_count: Size, stretch: Stretch) -> Opening {
   proved require every line in lines { is_line(line, item_count) }
   proved require 1 <= stretch.earliest <= stretch.latest <= item_count
-  proved require item_count <= Size.max_items()
+  proved require item_count <= 1 << 48
   claim result.item_count == item_count
 
   traps = List.filled_by(lines.size, at => lines[at].items + [Size(item_count + at)])

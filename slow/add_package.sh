@@ -15,7 +15,7 @@ if grep -E 'unproved guard|may not terminate' added.txt; then exit 1; fi
 
 rm -f src/main.tests
 cat > src/main.stet <<'END'
-import games/bingo { Deck, Grid }
+import games/bingo { Deck, Grid, Prize }
 import random
 
 type Color = red | green | blue
@@ -34,6 +34,12 @@ fn play<Item: Key + Copy + Owned>(items: List<Item>) {
   round = bingo.plan(deck, earliest: 2, latest: 3, edit rng)
   won_by = deck.check_claim(round.winner, round.calls)
   check_is_value((grid, won_by, deck, round, bingo.cards_that_cannot_win(deck)))
+  prizes = List.filled(2, Prize { patterns: [grid.pattern("first", [(0, 0)])], earliest: 1, latest: 3 })
+  own_deck = Deck.of(items, grid, grid.lines(), [[items[0], items[1]], [items[1], items[2]]])
+  prize_round = bingo.plan_prizes(own_deck, prizes, edit rng, one_per_card: true)
+  second = bingo.check_prize_claim(own_deck, prizes, 1, prize_round.wins[1].winner, prize_round.calls)
+  if second is none { panic("the second prize's claim was turned down") }
+  check_is_value((prizes, prize_round, grid.two_lines()))
   Console.print(if won_by == grid.lines()[0] { won_by?.name else "no win" } else { "another line" })
 }
 
