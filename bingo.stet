@@ -88,6 +88,7 @@ pub fn deal<Item: Key + Copy + Owned>(
       and result.grid == grid
       and result.patterns == patterns
       and result.cards.size == card_count
+      and result.max_overlap == max_overlap
   }
 
   claim if succeeds { has_even_use(result.cards, items) }
@@ -142,7 +143,7 @@ pub fn deal<Item: Key + Copy + Owned>(
     fail DealError.overlap_not_reached(deck.overlap)
   }
 
-  give_chances(deck, hands, rng)
+  game_deck.with_limit(give_chances(deck, hands, rng), max_overlap)
 }
 
 fn checked_deck<Item: Key + Copy + Owned>(

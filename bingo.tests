@@ -58,6 +58,13 @@ test "a deal stops lowering the overlap once it meets the limit" {
   expect deal_balls(75, classic(), 30, max_overlap: 10).overlap == 10
 }
 
+test "a deck remembers the limit that it was dealt with, and a deck of my own has none" {
+  deck = deal_balls(75, classic(), 30, max_overlap: 20)
+  expect deck.max_overlap == 20 and deck.overlap < 20
+  expect deal_balls(75, classic(), 30).max_overlap is none
+  expect Deck.of(deck.items, deck.grid, deck.patterns, deck.cards).max_overlap is none
+}
+
 test "cards share nothing if there are items enough" {
   expect deal_balls(72, classic(), 3, max_overlap: 0).overlap == 0
   expect deal_balls(71, classic(), 3, max_overlap: 0) fails DealError.overlap_impossible(1)

@@ -4,13 +4,15 @@ import ./card { Card, completed_pattern, completes, finishing_turns, has_won, is
 import ./grid { Grid, Pattern, is_made_for }
 import ./overlap { is_drawn_from, largest_overlap, overlap, some_two_share }
 
-// `overlap` is the most items that any two of the cards share.
+// `overlap` is the most items that any two of the cards share. `max_overlap` is the limit that they
+// were dealt with, if any, which cards that are added have to keep too.
 pub type Deck<Item: Key + Copy + Owned> {
   pub readonly items: List<Item>,
   pub readonly grid: Grid,
   pub readonly patterns: List<Pattern>,
   pub readonly cards: List<Card<Item>>,
   pub readonly overlap: Size,
+  pub readonly max_overlap: Int? = none,
 }
   claim is_good_setup(@items, @grid, @patterns)
   claim stay_within(@patterns, @grid.is_free.size)
@@ -25,6 +27,8 @@ pub type Deck<Item: Key + Copy + Owned> {
   claim every a in 0..@cards.size {
     every b in 0..a { overlap(@cards[a], @cards[b]) <= @overlap }
   }
+
+  claim if @max_overlap is some(limit) { @overlap <= limit }
 
 // The items and patterns can't make a game on this grid. A position counts from 0.
 pub type SetupError =
@@ -76,6 +80,7 @@ pub fn Deck.of(
       and result.grid == grid
       and result.patterns == patterns
       and result.cards == old cards
+      and result.max_overlap is none
   }
 
   // Good input is never refused, and a refusal names a real fault.
@@ -103,6 +108,16 @@ pub fn with_patterns<Item: Key + Copy + Owned>(
   claim result.items == deck.items and result.cards == deck.cards and result.patterns == patterns
 
   Deck { ..deck, patterns }
+}
+
+// Returns the same cards, with a limit that they already keep.
+pub fn with_limit<Item: Key + Copy + Owned>(
+  take deck: Deck<Item>,
+  max_overlap: Int?,
+) -> Deck<Item> {
+  proved require if max_overlap is some(limit) { deck.overlap <= limit }
+
+  Deck { ..deck, max_overlap }
 }
 
 // Judges a player's claim to have won. Returns the pattern that the called items complete on their
