@@ -136,7 +136,7 @@ fn choose_bases(
 }
 
 // Each digit of the position picks one of the items that are left.
-fn nth_arrangement(take items: List<Size>, size: Size, position: Size) -> List<Size> {
+pub fn nth_arrangement(take items: List<Size>, size: Size, position: Size) -> List<Size> {
   require size <= items.size
   proved require items.all_distinct(item => item)
   claim result.size == size and result.all_distinct(item => item)
