@@ -14,7 +14,7 @@ import ./game/deck as game_deck
 import ./game/grid as game_grid
 import ./game/layouts { layouts_run_out, make_at_most }
 import ./game/lone_win { can_win_alone, first_winner_can_win_alone }
-import ./game/overlap { is_drawn_from, overlap }
+import ./game/overlap { is_drawn_from, numbering, overlap }
 import ./game/prize as game_prize { has_good_stretch, is_good_prize }
 import ./game/prize_round as game_prize_round {
   are_finishing_turns, gives_prizes, is_out_of_reach, play_prizes,
@@ -27,6 +27,7 @@ import ./search/arranging { Shape, arrange, is_shape }
 import ./search/calling { Stretch, find_calls }
 import ./search/chances { cards_without_chance }
 import ./search/lines { lines_of, winner_has_usable_line }
+import ./search/more_hands { more_hands }
 import ./search/opening { are_openings }
 import ./search/prize_calls { find_prize_calls }
 import ./search/prize_limits { openings_of }
@@ -122,10 +123,12 @@ pub fn deal<Item: Key + Copy + Owned>(
     }
   }
 
-  game_deck.check_setup(items, grid, patterns)
+  empty = game_deck.empty_deck(items, grid, patterns)
   hand_size = grid.items_per_card()
   proof layouts_run_out(items, grid)
-  check_card_count(items.size, hand_size, card_count)
+  if card_count < 1 { fail DealError.no_cards }
+  most = most_cards(items.size, hand_size)
+  if card_count > most { fail DealError.too_many_cards(most) }
   floor = overlap_floor(items.size, hand_size, card_count)
   goal = max_overlap else floor
   if goal < floor {
@@ -138,53 +141,110 @@ pub fn deal<Item: Key + Copy + Owned>(
 
   var hands = even_hands(items.size, hand_size, card_count, edit rng)
   hands = lower_overlap(hands, items.size, goal, max_trades, edit rng)
-  deck = checked_deck(hands, items, grid, patterns, card_count)
+  deck = checked_deck(empty, hands, card_count)
   if max_overlap is some(limit) and deck.overlap > limit {
     fail DealError.overlap_not_reached(deck.overlap)
   }
 
-  game_deck.with_limit(give_chances(deck, hands, rng), max_overlap)
+  game_deck.with_limit(give_chances(deck, empty, hands, rng), max_overlap)
 }
 
+pub type AddError = no_cards | too_many_cards(most: Int) | uneven | overlap_not_reached(best: Int)
+
+pub AddError is Shown {
+  fn text(self) -> Text {
+    match self {
+      :no_cards => "at least one card has to be added"
+      :too_many_cards(most) => "at most {most.with_noun("card", "cards")} can be added to this deck"
+      :uneven => "no new cards that keep the use of items even were found within max_trades"
+      :overlap_not_reached(best) =>
+        "the least overlap found within max_trades was {best}, which is over the deck's limit"
+    }
+  }
+}
+
+// Returns a larger deck, which has this one's cards as they are, and then `count` new ones. It
+// keeps the deck's overlap limit, if it was dealt with one, and it uses the items evenly if the
+// deck does.
+pub fn add_cards<Item: Key + Copy + Owned>(
+  deck: Deck<Item>,
+  count: Int,
+  edit rng: Rng,
+  max_trades: Size = 20_000,
+) -> Deck<Item> fails AddError {
+  claim if succeeds {
+    grows_from(result, deck) and result.cards.size == deck.cards.size + count
+  }
+
+  if count < 1 { fail :no_cards }
+  item_count = deck.items.size
+  hand_size = deck.grid.items_per_card()
+  room = most_cards(item_count, hand_size) - deck.cards.size
+  if count > room { fail :too_many_cards(room) }
+
+  var hands = hands_of(deck)
+  hands += more_hands(hands, item_count, hand_size, count, max_trades, edit rng) else fail :uneven
+  larger = checked_deck(deck, hands, deck.cards.size + count)
+  if deck.max_overlap is some(limit) and larger.overlap > limit {
+    fail :overlap_not_reached(larger.overlap)
+  }
+
+  game_deck.with_limit(larger, deck.max_overlap)
+}
+
+// It's the same game, and each printed card is as it was, under its number.
+spec fn grows_from<Item: Key + Copy + Owned>(deck: Deck<Item>, printed: Deck<Item>) -> Bool {
+  deck.items == printed.items
+    and deck.grid == printed.grid
+    and deck.patterns == printed.patterns
+    and deck.cards.size >= printed.cards.size
+    and deck.cards[..printed.cards.size] == printed.cards
+}
+
+// Returns the printed cards, and a card for each of the hands that come after theirs.
 fn checked_deck<Item: Key + Copy + Owned>(
+  printed: Deck<Item>,
   hands: [Hand],
-  items: [Item],
-  grid: Grid,
-  patterns: [Pattern],
   card_count: Int,
 ) -> Deck<Item> {
-  proved require every hand in hands { is_hand(hand, items.size, grid.is_free.count_of(false)) }
-  claim result.items == items and result.grid == grid and result.patterns == patterns
-  claim hands.size == card_count
-    and result.cards.size == card_count
-    and has_even_use(result.cards, items)
+  proved require printed.cards.size <= card_count and are_hands_for(hands, printed)
+  claim grows_from(result, printed) and hands.size == card_count and result.cards.size == card_count
+  claim if has_even_use(printed.cards, printed.items) { has_even_use(result.cards, result.items) }
 
-  cards = hands.map(hand => lay_out(hand, items, grid))
-  deck = Deck.of(items, grid, patterns, cards) catch e { panic("the dealer broke a rule: {e}") }
-  if deck.cards.size != card_count or not is_balanced(deck) { panic("the deal is uneven") }
+  if hands.size != card_count { panic("the dealer miscounted") }
+  added = hands[printed.cards.size..].map(hand => lay_out(hand, printed.items, printed.grid))
+  deck = Deck.of(printed.items, printed.grid, printed.patterns, printed.cards + added) catch e {
+    panic("the dealer broke a rule: {e}")
+  }
+
+  if not is_balanced(deck) and is_balanced(printed) { panic("the deal is uneven") }
   deck
+}
+
+spec fn are_hands_for<Item: Key + Copy + Owned>(hands: [Hand], deck: Deck<Item>) -> Bool {
+  every hand in hands {
+    is_hand(hand, deck.items.size, deck.grid.is_free.count_of(false))
+  }
 }
 
 // Returns the deck with items moved within its cards, if that lets more of them win alone.
 fn give_chances<Item: Key + Copy + Owned>(
   take deck: Deck<Item>,
+  printed: Deck<Item>,
   hands: [Hand],
   rng: Rng,
 ) -> Deck<Item> {
   spec before = old deck
 
-  proved require hands.size == deck.cards.size and has_even_use(deck.cards, deck.items)
-  proved require every hand in hands {
-    is_hand(hand, deck.items.size, deck.grid.is_free.count_of(false))
-  }
-
-  claim result.items == before.items
-    and result.grid == before.grid
-    and result.patterns == before.patterns
+  proved require hands.size == deck.cards.size and are_hands_for(hands, deck)
+  proved require grows_from(deck, printed)
+  claim grows_from(result, printed)
 
   // It costs no card, no overlap and no evenness, and it can't fail.
   claim result.cards.size == before.cards.size and result.overlap == before.overlap
-  claim has_even_use(result.cards, result.items)
+  claim if has_even_use(printed.cards, printed.items) and has_even_use(before.cards, before.items) {
+    has_even_use(result.cards, result.items)
+  }
 
   // Cards that can all win alone are left as they are.
   claim if every card in 0..before.cards.size { can_win_alone(before, card) } {
@@ -200,7 +260,7 @@ fn give_chances<Item: Key + Copy + Owned>(
   var own_rng = random.new(spare_rng.next())
   arranged =
     arrange(hands, deck.items.size, shapes_of(deck), waiting, edit own_rng) else return deck
-  helped = checked_deck(arranged, deck.items, deck.grid, deck.patterns, deck.cards.size)
+  helped = checked_deck(printed, arranged, deck.cards.size)
   if helped.overlap != deck.overlap { panic("moving squares changed the overlap") }
   helped
 }
@@ -213,15 +273,20 @@ fn shapes_of<Item: Key + Copy + Owned>(deck: Deck<Item>) -> List<Shape> {
   deck.patterns.map(pattern => pattern.squares.filter_map(square => card[square]))
 }
 
-fn check_card_count(item_count: Size, hand_size: Size, card_count: Int) fails DealError {
+fn most_cards(item_count: Size, hand_size: Size) -> Int {
   require hand_size >= 1
-
-  if card_count < 1 { fail :no_cards }
 
   // All the cards' items together have to be few enough to count as a size.
   var most = (1 << 56) / hand_size
   if count_possible_hands(item_count, hand_size) is some(possible) { most = min(most, possible) }
-  if card_count > most { fail :too_many_cards(most) }
+  most
+}
+
+fn hands_of<Item: Key + Copy + Owned>(deck: Deck<Item>) -> List<Hand> {
+  claim result.size == deck.cards.size and are_hands_for(result, deck)
+
+  number_of = numbering(deck.items)
+  deck.cards.map(card => card.filter_map(square => square).map(item => number_of[item]))
 }
 
 fn lay_out<Item: Key + Copy + Owned>(hand: Hand, items: [Item], grid: Grid) -> Card<Item> {

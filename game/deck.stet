@@ -99,6 +99,16 @@ pub fn Deck.of(
   Deck { items, grid, patterns, overlap: largest_overlap(items, cards), cards }
 }
 
+// Returns a game that has no cards yet.
+pub fn empty_deck<Item: Key + Copy + Owned>(
+  items: [Item],
+  grid: Grid,
+  patterns: [Pattern],
+) -> Deck<Item> fails SetupError {
+  check_setup(items, grid, patterns)
+  Deck { items, grid, patterns, cards: [], overlap: 0 }
+}
+
 // Returns the same cards, to be played for other patterns.
 pub fn with_patterns<Item: Key + Copy + Owned>(
   deck: Deck<Item>,

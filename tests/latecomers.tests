@@ -1,0 +1,144 @@
+// Adds cards to decks that are already printed.
+
+import bingo { AddError, Card, Deck, Grid, NoSuchCard, Prize }
+import random
+
+fn classic() -> Grid { Grid(5, 5, free: [(2, 2)]) }
+
+fn deal(
+  item_count: Size,
+  grid: Grid,
+  card_count: Int,
+  max_overlap: Int? = none,
+  seed: Int = 1,
+) -> Deck<Int> {
+  var rng = random.new(seed)
+  items = List<Int>.filled_by(item_count, item => item)
+  bingo.deal(items, grid, grid.lines(), card_count, edit rng, max_overlap)
+}
+
+fn add<Item: Key + Copy + Owned>(deck: Deck<Item>, count: Int, seed: Int = 1) -> Deck<Item> {
+  var rng = random.new(seed)
+  bingo.add_cards(deck, count, edit rng)
+}
+
+// Each card is a row of two of the first `item_count` letters.
+fn own_deck(item_count: Size, spellings: [Str]) -> Deck<Char> {
+  cards = spellings.map(spelling => spelling.char_list().map(letter => some(letter)))
+  Deck.of("abcdefgh".char_list()[..item_count], Grid(1, 2), Grid(1, 2).lines(), cards)
+}
+
+// Returns how many more cards the most used item is on than the least used.
+fn gap<Item: Key + Copy + Owned>(deck: Deck<Item>) -> Int {
+  uses = deck.items.map(item => deck.cards.count(card => card.has(item))).sorted()
+  uses[uses.size - 1] - uses[0]
+}
+
+test "two latecomers get the next numbers, and the printed cards are as they were" {
+  deck = deal(30, Grid(4, 4), 30)
+  larger = add(deck, 2)
+  expect larger.cards.size == 32 and larger.cards[..30] == deck.cards and gap(larger) == 1
+  expect (larger.items, larger.grid, larger.patterns) == (deck.items, deck.grid, deck.patterns)
+  expect deck.cards.size == 30 and deck == deal(30, Grid(4, 4), 30)
+}
+
+test "latecomers win some of the planned rounds" {
+  larger = add(deal(30, Grid(4, 4), 30), 2)
+  var rng = random.new(1), winners = Set<Int>()
+  for _ in 0..1000 {
+    round = bingo.plan(larger, 8, 12, edit rng)
+    expect round.finishing_turns.size == 32
+    _ = winners.add(round.winner)
+  }
+
+  expect winners.has(30) and winners.has(31)
+}
+
+test "a latecomer's claim is judged by the larger deck alone" {
+  deck = deal(30, Grid(4, 4), 30)
+  larger = add(deck, 2)
+  top_row = larger.cards[31][..4].filter_map(square => square)
+  expect larger.check_claim(31, top_row)?.name == "row 1"
+  expect larger.check_claim(31, top_row[..3]) is none
+  expect larger.check_claim(32, top_row) fails NoSuchCard { card: 32 }
+  expect deck.check_claim(31, top_row) fails NoSuchCard { card: 31 }
+}
+
+test "a deck can be added to twice, and then played for prizes" {
+  once = add(deal(75, classic(), 30), 1)
+  twice = add(once, 4)
+  expect twice.cards.size == 35 and twice.cards[..31] == once.cards
+  expect gap(once) == 1 and gap(twice) == 1
+
+  prizes = [
+    Prize { patterns: classic().lines(), earliest: 25, latest: 30 },
+    Prize { patterns: classic().two_lines(), earliest: 40, latest: 45 },
+    Prize { patterns: [classic().full_card()], earliest: 65, latest: 68 },
+  ]
+
+  var rng = random.new(1)
+  wins = bingo.plan_prizes(twice, prizes, edit rng, one_per_card: true).wins
+  expect Set.of(wins.map(win => win.winner)).size == 3
+  for at, win in wins {
+    expect prizes[at].earliest <= win.winning_turn <= prizes[at].latest
+  }
+}
+
+test "a seed adds the same cards again, and another adds others" {
+  deck = deal(75, classic(), 30)
+  added = add(deck, 3, seed: 7).cards[30..]
+  expect added == add(deck, 3, seed: 7).cards[30..]
+  expect add(deck, 3, seed: 8).cards[30..].all(card => not added.has(card))
+}
+
+test "a card is added to my own, from the items that they leave out" {
+  deck = own_deck(8, ["ab", "cd"])
+  larger = add(deck, 1)
+  expect larger.cards.size == 3 and larger.cards[..2] == deck.cards and larger.overlap == 0
+}
+
+test "my own cards can be added to even if they're uneven, or there are none" {
+  uneven = own_deck(6, ["ab", "ac", "ad", "ba"])
+  expect gap(uneven) == 4 and gap(add(uneven, 1)) == 3 and gap(add(uneven, 8)) == 0
+  expect add(own_deck(6, []), 3).cards.size == 3
+}
+
+test "asking for fewer than one card is refused" {
+  count = each(0, -1, Int.min_value())
+  expect add(deal(30, Grid(4, 4), 30), count) fails AddError.no_cards
+  expect add(deal(75, classic(), 30), count) fails AddError.no_cards
+  expect add(own_deck(8, ["ab", "cd"]), count) fails AddError.no_cards
+}
+
+test "every card that's left can be added, and no more" {
+  deck = deal(4, Grid(2, 2), 20)
+  expect Set.of(add(deck, 4).cards).size == 24
+  expect add(deck, each(5, Int.max_value())) fails AddError.too_many_cards(4)
+  expect add(add(deck, 4), 1) fails AddError.too_many_cards(0)
+  expect add(deal(75, classic(), 2), Int.max_value()) fails AddError.too_many_cards(_)
+}
+
+// One more card would have to be a b or b a.
+test "adding fails before it makes an even deck uneven" {
+  deck = own_deck(6, ["ab", "ba", "cd", "dc", "ef", "fe", "ce", "df"])
+  expect add(deck, 1) fails AddError.uneven
+  expect gap(add(deck, 2)) == 1
+}
+
+test "adding fails before it breaks the deck's overlap limit, however often it's added to" {
+  larger = add(deal(72, classic(), 2, max_overlap: 0), 1)
+  expect larger.overlap == 0 and larger.max_overlap == 0
+  expect add(larger, 1) fails AddError.overlap_not_reached(_)
+
+  unlimited = Deck.of(larger.items, larger.grid, larger.patterns, larger.cards)
+  expect add(unlimited, 1).cards.size == 4
+}
+
+test "a failure to add says why" {
+  expect "{AddError.no_cards}" == "at least one card has to be added"
+  expect "{AddError.too_many_cards(4)}" == "at most 4 cards can be added to this deck"
+  expect "{AddError.uneven}"
+    == "no new cards that keep the use of items even were found within max_trades"
+  expect "{AddError.overlap_not_reached(9)}"
+    == "the least overlap found within max_trades was 9, which is over the deck's limit"
+}
