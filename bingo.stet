@@ -149,7 +149,12 @@ pub fn deal<Item: Key + Copy + Owned>(
   game_deck.with_limit(give_chances(deck, empty, hands, rng), max_overlap)
 }
 
-pub type AddError = no_cards | too_many_cards(most: Int) | uneven | overlap_not_reached(best: Int)
+pub type AddError =
+  | no_cards
+  | too_many_cards(most: Int)
+  | uneven
+  | overlap_impossible(floor: Int)
+  | overlap_not_reached(best: Int)
 
 pub AddError is Shown {
   fn text(self) -> Text {
@@ -157,6 +162,8 @@ pub AddError is Shown {
       :no_cards => "at least one card has to be added"
       :too_many_cards(most) => "at most {most.with_noun("card", "cards")} can be added to this deck"
       :uneven => "no new cards that keep the use of items even were found within max_trades"
+      :overlap_impossible(floor) =>
+        "two of that many cards must share {floor} or more items, which is over the deck's limit"
       :overlap_not_reached(best) =>
         "the least overlap found within max_trades was {best}, which is over the deck's limit"
     }
@@ -182,9 +189,15 @@ pub fn add_cards<Item: Key + Copy + Owned>(
   room = most_cards(item_count, hand_size) - deck.cards.size
   if count > room { fail :too_many_cards(room) }
 
+  card_count = deck.cards.size + count
+  floor = overlap_floor(item_count, hand_size, card_count)
+  goal = deck.max_overlap else floor
+  if goal < floor { fail :overlap_impossible(floor) }
+
   var hands = hands_of(deck)
   hands += more_hands(hands, item_count, hand_size, count, max_trades, edit rng) else fail :uneven
-  larger = checked_deck(deck, hands, deck.cards.size + count)
+  hands = lower_overlap(hands, item_count, goal, max_trades, edit rng, printed: deck.cards.size)
+  larger = checked_deck(deck, hands, card_count)
   if deck.max_overlap is some(limit) and larger.overlap > limit {
     fail :overlap_not_reached(larger.overlap)
   }

@@ -1,5 +1,6 @@
 // Lowers the overlap between hands by trading items, one for one, which leaves each item's use as
-// it was.
+// it was. Hands that join printed ones have few others to trade with, so they also exchange items
+// for spare ones, which never widens the gap between the most and the least used item.
 
 must not panic
 
@@ -31,18 +32,21 @@ pub fn overlap_floor(item_count: Size, hand_size: Size, hand_count: Size) -> Int
 
 // Lowers the largest overlap by one at a time, until it's at the goal or `max_trades` tries haven't
 // lowered it. Returns the best hands that it reached. Hands that were all different still are.
+//
+// The first `printed` hands never change, and what they share among themselves doesn't count.
 pub fn lower_overlap(
   take hands: List<Hand>,
   item_count: Size,
   goal: Int,
   max_trades: Size,
   edit rng: Rng,
+  printed: Size = 0,
 ) -> List<Hand> {
   proved require goal >= 0 and every hand in hands { is_hand(hand, item_count, hands[0].size) }
   claim every hand in result { is_hand(hand, item_count, (old hands)[0].size) }
   claim result.size == old hands.size
 
-  var market = Market(hands, item_count)
+  var market = Market(hands, item_count, printed)
   for limit in reverse goal..market.largest_overlap() {
     invariant have_same_sizes(hands, old hands)
       and every hand in hands { is_set_of(hand, item_count) }
@@ -54,8 +58,15 @@ pub fn lower_overlap(
   hands
 }
 
-// `holders` has, for each item, the positions of the hands that hold it.
-type Market { hands: List<Hand>, holders: List<List<Size>> }
+// `holders` has, for each item, the positions of the hands that hold it. Their number stays from
+// `fewest_uses` to `most_uses`.
+type Market {
+  hands: List<Hand>,
+  holders: List<List<Size>>,
+  printed: Size,
+  fewest_uses: Size,
+  most_uses: Size,
+}
   claim is_index_of(@holders, @hands)
   claim every hand in @hands { hand.size == @hands[0].size }
 
@@ -65,11 +76,13 @@ type Trader { hand: Size, shared: List<Int> }
 // An item to give, and how much giving it would add to the overlaps that are beyond the limit.
 type Offer { item: Size, cost: Int }
 
-fn Market.new(hands: [Hand], item_count: Size) -> Market {
+fn Market.new(hands: [Hand], item_count: Size, printed: Size) -> Market {
   proved require every hand in hands { is_hand(hand, item_count, hands[0].size) }
   claim result.hands == hands and result.holders.size == item_count
 
-  Market { hands: copy hands, holders: index_of(hands, item_count) }
+  holders = index_of(hands, item_count)
+  uses = holders.map(positions => Size(positions.size))
+  Market { hands, holders, printed, fewest_uses: uses.min() else 0, most_uses: uses.max() else 0 }
 }
 
 fn Market.trader(self, hand: Size) -> Trader {
@@ -94,7 +107,11 @@ fn Market.trader(self, hand: Size) -> Trader {
 fn Trader.exceeds(self, limit: Int) -> Bool { @shared.any(count => count > limit) }
 
 fn Market.largest_overlap(self) -> Int {
-  numbers(@hands.size).filter_map(hand => @trader(hand).shared.max()).max() else 0
+  numbers(@hands.size)
+      .filter(hand => hand >= @printed)
+      .filter_map(hand => @trader(hand).shared.max())
+      .max()
+    else 0
 }
 
 // Trades until no two hands share more than the limit. Returns false if it runs out of tries.
@@ -104,7 +121,7 @@ fn Market.reach(edit self, limit: Int, max_trades: Size, edit rng: Rng) -> Bool 
 
   // Of any two hands that share too much, at least one is waiting here.
   var waiting = Deque<Size>(), is_waiting = List.filled(@hands.size, true), trades_left = max_trades
-  for hand in 0..@hands.size { waiting.push_back(hand) }
+  for hand in @printed..@hands.size { waiting.push_back(hand) }
 
   while waiting.pop_front() is some(hand) {
     invariant @holders.size == old @holders.size and have_same_sizes(@hands, old @hands)
@@ -117,7 +134,15 @@ fn Market.reach(edit self, limit: Int, max_trades: Size, edit rng: Rng) -> Bool 
     if trades_left == 0 { return false }
     trades_left -= 1
 
-    var second = @trader((hand + rng.between(1, @hands.size - 1)) % @hands.size)
+    unprinted = @hands.size - @printed
+    if @printed > 0 and (unprinted == 1 or rng.chance(0.5)) {
+      @try_exchange(first, limit, edit rng)
+      is_waiting[hand] = true
+      waiting.push_back(hand)
+      continue
+    }
+
+    var second = @trader(@printed + (hand - @printed + rng.between(1, unprinted - 1)) % unprinted)
     @try_trade(edit first, edit second, limit, edit rng)
     for trader in [first, second] {
       if trader.exceeds(limit) and not is_waiting[trader.hand] {
@@ -130,10 +155,11 @@ fn Market.reach(edit self, limit: Int, max_trades: Size, edit rng: Rng) -> Bool 
   true
 }
 
-// Each side gives the item that helps most, and the trade is undone if it does harm overall.
-//
-// Those trades can go round in circles, so now and then one is made blind, of any two items and
+// The best trades can go round in circles, so now and then one is made blind, of any two items and
 // whatever it costs. That's rarer with more hands, whose progress takes longer to win back.
+fn Market.goes_blind(self, edit rng: Rng) -> Bool { rng.chance(1.0 / F64(@hands.size).powi(2)) }
+
+// Each side gives the item that helps most, and the trade is undone if it does harm overall.
 fn Market.try_trade(edit self, edit first: Trader, edit second: Trader, limit: Int, edit rng: Rng) {
   proved require @has_trader(first, 0) and @has_trader(second, 0)
   claim first.hand == old first.hand and second.hand == old second.hand
@@ -144,7 +170,7 @@ fn Market.try_trade(edit self, edit first: Trader, edit second: Trader, limit: I
   if first_only.is_empty() { return }
 
   proof differ_both_ways(@hands[first.hand], @hands[second.hand])
-  is_blind = rng.chance(1.0 / F64(@hands.size).powi(2))
+  is_blind = @goes_blind(edit rng)
   if is_blind {
     first_only = rng.sample(first_only, 1)
     second_only = rng.sample(second_only, 1)
@@ -160,6 +186,50 @@ fn Market.try_trade(edit self, edit first: Trader, edit second: Trader, limit: I
 
   @shift_sharing(taken.item, edit second, edit first)
   @swap_items(first.hand, given.item, second.hand, taken.item)
+}
+
+// Gives up the item that helps most for the spare one that harms least, unless that does harm
+// overall.
+fn Market.try_exchange(edit self, trader: Trader, limit: Int, edit rng: Rng) {
+  proved require @has_trader(trader, 0)
+  claim @holders.size == old @holders.size and have_same_sizes(@hands, old @hands)
+
+  is_blind = @goes_blind(edit rng)
+  choices = if is_blind { 1 } else { @hands[trader.hand].size }
+  common = @hands[trader.hand].filter(item => @holders[item].size > @fewest_uses)
+  given = rng.sample(common, choices)
+      .max_by(item => @holders[item].count(holder => trader.shared[holder] > limit))
+    else return
+  help = @holders[given].count(holder => trader.shared[holder] > limit)
+
+  var is_full = trader.shared.map(count => count >= limit)
+  for holder in @holders[given] { is_full[holder] = trader.shared[holder] > limit }
+  taken = @spare_items(trader.hand, choices, edit rng)
+      .min_by(item => @holders[item].count(holder => is_full[holder]))
+    else return
+  harm = @holders[taken].count(holder => is_full[holder])
+  if harm > help and not is_blind { return }
+
+  substitute(edit @hands[trader.hand], given, taken)
+  @holders[given].retain(holder => holder != trader.hand)
+  @holders[taken].push(trader.hand)
+}
+
+// Returns up to `count` items that the hand lacks, and that can be used once more. There may be far
+// too many to weigh them all, so it starts from a random one.
+fn Market.spare_items(self, hand: Size, count: Size, edit rng: Rng) -> List<Size> {
+  proved require @holders.size > 0
+  claim every item in result { item < @holders.size and not @holders[item].has(hand) }
+
+  var spare = List<Size>()
+  start = rng.below(@holders.size)
+  for step in 0..@holders.size {
+    if spare.size == count { break }
+    item = (start + step) % @holders.size
+    if @holders[item].size < @most_uses and not @holders[item].has(hand) { spare.push(item) }
+  }
+
+  spare
 }
 
 // Returns the items of one hand that the other lacks. To search the other hand for each would take

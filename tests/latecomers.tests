@@ -128,10 +128,26 @@ test "adding fails before it makes an even deck uneven" {
 test "adding fails before it breaks the deck's overlap limit, however often it's added to" {
   larger = add(deal(72, classic(), 2, max_overlap: 0), 1)
   expect larger.overlap == 0 and larger.max_overlap == 0
-  expect add(larger, 1) fails AddError.overlap_not_reached(_)
+  expect add(larger, 1) fails AddError.overlap_impossible(4)
 
   unlimited = Deck.of(larger.items, larger.grid, larger.patterns, larger.cards)
   expect add(unlimited, 1).cards.size == 4
+}
+
+test "a class's deck takes latecomers within a limit that has a little room" {
+  larger = add(deal(30, Grid(4, 4), 30, max_overlap: 10, seed: each(1..=5)), each(2, 3, 10))
+  expect larger.overlap <= 10 and gap(larger) <= 1
+}
+
+// Either card leaves out just the items of the other, so the third has to share two with one.
+test "a search that can't keep the limit says how near it came" {
+  expect add(deal(6, Grid(1, 3), 2, max_overlap: 1), 1) fails AddError.overlap_not_reached(2)
+}
+
+test "without a limit, a few latecomers raise a class's overlap by one at most" {
+  (item_count, grid) = each((20, Grid(3, 3)), (30, Grid(4, 4)), (75, classic()))
+  deck = deal(item_count, grid, 30)
+  expect add(deck, each(2, 5)).overlap <= deck.overlap + 1
 }
 
 test "a failure to add says why" {
@@ -139,6 +155,8 @@ test "a failure to add says why" {
   expect "{AddError.too_many_cards(4)}" == "at most 4 cards can be added to this deck"
   expect "{AddError.uneven}"
     == "no new cards that keep the use of items even were found within max_trades"
+  expect "{AddError.overlap_impossible(9)}"
+    == "two of that many cards must share 9 or more items, which is over the deck's limit"
   expect "{AddError.overlap_not_reached(9)}"
     == "the least overlap found within max_trades was 9, which is over the deck's limit"
 }
