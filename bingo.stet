@@ -202,7 +202,7 @@ pub fn add_cards<Item: Key + Copy + Owned>(
     fail :overlap_not_reached(larger.overlap)
   }
 
-  game_deck.with_limit(larger, deck.max_overlap)
+  game_deck.with_limit(give_chances(larger, deck, hands, rng), deck.max_overlap)
 }
 
 // It's the same game, and each printed card is as it was, under its number.
@@ -240,7 +240,8 @@ spec fn are_hands_for<Item: Key + Copy + Owned>(hands: [Hand], deck: Deck<Item>)
   }
 }
 
-// Returns the deck with items moved within its cards, if that lets more of them win alone.
+// Returns the deck with items moved within the cards that aren't printed, if that lets more cards
+// win alone.
 fn give_chances<Item: Key + Copy + Owned>(
   take deck: Deck<Item>,
   printed: Deck<Item>,
@@ -271,8 +272,14 @@ fn give_chances<Item: Key + Copy + Owned>(
   // The caller's generator is left as it is, so what a seed deals next doesn't depend on this.
   var spare_rng = copy rng
   var own_rng = random.new(spare_rng.next())
-  arranged =
-    arrange(hands, deck.items.size, shapes_of(deck), waiting, edit own_rng) else return deck
+  arranged = arrange(
+    hands,
+    printed.cards.size,
+    deck.items.size,
+    shapes_of(deck),
+    waiting,
+    edit own_rng,
+  ) else return deck
   helped = checked_deck(printed, arranged, deck.cards.size)
   if helped.overlap != deck.overlap { panic("moving squares changed the overlap") }
   helped

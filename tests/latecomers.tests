@@ -160,3 +160,26 @@ test "a failure to add says why" {
   expect "{AddError.overlap_not_reached(9)}"
     == "the least overlap found within max_trades was 9, which is over the deck's limit"
 }
+
+fn free_center() -> Grid { Grid(3, 3, free: [(1, 1)]) }
+
+// As they first fall, five such cards would take the chances of about three, and two would have
+// none.
+test "in a crowded deck, the latecomers and the printed cards can all win alone" {
+  deck = deal(15, free_center(), 30, seed: each(1..=10))
+  larger = add(deck, each(1, 5))
+  expect larger.cards[..30] == deck.cards and bingo.cards_that_cannot_win(larger) == []
+}
+
+test "a latecomer's card is turned round so that a printed card keeps its chance" {
+  grid = Grid(1, 2)
+  deck = Deck.of([0, 1, 2], grid, [grid.pattern("first", [(0, 0)])], [[0, 1]])
+  expect bingo.cards_that_cannot_win(add(deck, 1, seed: each(1..=30))) == []
+}
+
+test "cards are added even where they can't win, and printed cards aren't moved to help" {
+  deck = deal(8, free_center(), 30, seed: each(1..=5))
+  larger = add(deck, 2)
+  expect larger.cards[..30] == deck.cards
+  expect bingo.cards_that_cannot_win(larger) == bingo.cards_that_cannot_win(deck) + [30, 31]
+}
