@@ -14,7 +14,7 @@ import ./game/deck as game_deck
 import ./game/grid as game_grid
 import ./game/layouts { layouts_run_out, make_at_most }
 import ./game/lone_win { can_win_alone, first_winner_can_win_alone }
-import ./game/overlap { is_drawn_from, numbering, overlap }
+import ./game/overlap { is_drawn_from, is_numbering, numbering, overlap }
 import ./game/prize as game_prize { has_good_stretch, is_good_prize }
 import ./game/prize_round as game_prize_round {
   are_finishing_turns, gives_prizes, is_out_of_reach, play_prizes,
@@ -22,7 +22,7 @@ import ./game/prize_round as game_prize_round {
 import ./game/round as game_round {
   calls_each_item_once, has_one_first_winner, has_true_finishing_turns,
 }
-import ./game/sharing { floor_is_forced, must_share }
+import ./game/sharing { fills_every_square, floor_is_forced, must_share }
 import ./search/arranging { Shape, arrange, is_shape }
 import ./search/calling { Stretch, find_calls }
 import ./search/chances { cards_without_chance }
@@ -103,8 +103,7 @@ pub fn deal<Item: Key + Copy + Owned>(
   claim if fails SetupError(problem) { game_deck.is_setup_fault(problem, items, grid, patterns) }
   claim if fails DealError.no_cards { card_count < 1 }
   claim if fails DealError.too_many_cards(most) {
-    most < card_count
-      and (make_at_most(items, grid, most) or (most + 1) * grid.is_free.count_of(false) > 1 << 56)
+    most < card_count and is_most_cards(most, items, grid)
   }
 
   claim if fails DealError.overlap_impossible(floor) {
@@ -173,6 +172,9 @@ pub AddError is Shown {
 // Returns a larger deck, which has this one's cards as they are, and then `count` new ones. It
 // keeps the deck's overlap limit, if it was dealt with one, and it uses the items evenly if the
 // deck does.
+//
+// The new cards favor the least used items. As in `deal`, the search then lowers their overlap,
+// and moves items within them to give a chance to as many cards as it can, old and new.
 pub fn add_cards<Item: Key + Copy + Owned>(
   deck: Deck<Item>,
   count: Int,
@@ -183,19 +185,64 @@ pub fn add_cards<Item: Key + Copy + Owned>(
     grows_from(result, deck) and result.cards.size == deck.cards.size + count
   }
 
+  claim if succeeds and has_even_use(deck.cards, deck.items) {
+    has_even_use(result.cards, deck.items)
+  }
+
+  // The limit holds for the old cards and the new, and for any that are added later.
+  claim if succeeds { result.max_overlap == deck.max_overlap }
+  claim if succeeds and deck.max_overlap is some(limit) {
+    every a in 0..result.cards.size {
+      every b in 0..a { overlap(result.cards[a], result.cards[b]) <= limit }
+    }
+  }
+
+  // Every failure tells the truth, though a search that gives up may have missed an answer.
+  claim fails :no_cards == (count < 1)
+  claim if fails :too_many_cards(most) {
+    most < count and is_most_cards(deck.cards.size + most, deck.items, deck.grid)
+  }
+
+  claim if fails :uneven { has_even_use(deck.cards, deck.items) }
+  claim if fails :overlap_impossible(floor) {
+    deck.max_overlap is some(limit)
+      and limit < floor
+      and must_share(deck.items, deck.grid, deck.cards.size + count, floor)
+  }
+
+  claim if fails :overlap_not_reached(best) {
+    deck.max_overlap is some(limit) and limit < best and any found: Deck<Item> {
+      grows_from(found, deck)
+        and found.cards.size == deck.cards.size + count
+        and found.overlap == best
+    }
+  }
+
   if count < 1 { fail :no_cards }
   item_count = deck.items.size
   hand_size = deck.grid.items_per_card()
+  proof layouts_run_out(deck.items, deck.grid)
   room = most_cards(item_count, hand_size) - deck.cards.size
   if count > room { fail :too_many_cards(room) }
 
   card_count = deck.cards.size + count
   floor = overlap_floor(item_count, hand_size, card_count)
   goal = deck.max_overlap else floor
-  if goal < floor { fail :overlap_impossible(floor) }
+  if goal < floor {
+    proof floor_is_forced(
+      deck.items,
+      deck.grid,
+      card_count,
+      floor,
+      hand_size * card_count / item_count,
+    )
+    fail :overlap_impossible(floor)
+  }
 
   var hands = hands_of(deck)
-  hands += more_hands(hands, item_count, hand_size, count, max_trades, edit rng) else fail :uneven
+  must_be_even = is_balanced(deck)
+  hands += more_hands(hands, item_count, hand_size, count, must_be_even, max_trades, edit rng)
+    else fail :uneven
   hands = lower_overlap(hands, item_count, goal, max_trades, edit rng, printed: deck.cards.size)
   larger = checked_deck(deck, hands, card_count)
   if deck.max_overlap is some(limit) and larger.overlap > limit {
@@ -251,7 +298,7 @@ fn give_chances<Item: Key + Copy + Owned>(
   spec before = old deck
 
   proved require hands.size == deck.cards.size and are_hands_for(hands, deck)
-  proved require grows_from(deck, printed)
+  proved require grows_from(deck, printed) and printed.cards.size < deck.cards.size
   claim grows_from(result, printed)
 
   // It costs no card, no overlap and no evenness, and it can't fail.
@@ -293,6 +340,10 @@ fn shapes_of<Item: Key + Copy + Owned>(deck: Deck<Item>) -> List<Shape> {
   deck.patterns.map(pattern => pattern.squares.filter_map(square => card[square]))
 }
 
+spec fn is_most_cards<Item: Key + Copy + Owned>(most: Int, items: [Item], grid: Grid) -> Bool {
+  make_at_most(items, grid, most) or (most + 1) * grid.is_free.count_of(false) > 1 << 56
+}
+
 fn most_cards(item_count: Size, hand_size: Size) -> Int {
   require hand_size >= 1
 
@@ -306,7 +357,20 @@ fn hands_of<Item: Key + Copy + Owned>(deck: Deck<Item>) -> List<Hand> {
   claim result.size == deck.cards.size and are_hands_for(result, deck)
 
   number_of = numbering(deck.items)
-  deck.cards.map(card => card.filter_map(square => square).map(item => number_of[item]))
+  deck.cards.map(card => hand_of(card, deck, number_of))
+}
+
+fn hand_of<Item: Key + Copy + Owned>(
+  card: [Item?],
+  deck: Deck<Item>,
+  number_of: Map<Item, Size>,
+) -> Hand {
+  proved require game_deck.is_card_of(card, deck.items, deck.grid)
+    and is_numbering(number_of, deck.items)
+  claim is_hand(result, deck.items.size, deck.grid.is_free.count_of(false))
+
+  proof fills_every_square(card, deck.grid.is_free)
+  card.filter_map(square => square).map(item => number_of[item])
 }
 
 fn lay_out<Item: Key + Copy + Owned>(hand: Hand, items: [Item], grid: Grid) -> Card<Item> {

@@ -105,6 +105,15 @@ pub fn empty_deck<Item: Key + Copy + Owned>(
   grid: Grid,
   patterns: [Pattern],
 ) -> Deck<Item> fails SetupError {
+  claim if succeeds {
+    result.items == items
+      and result.grid == grid
+      and result.patterns == patterns
+      and result.cards == []
+  }
+
+  claim if fails problem { is_setup_fault(problem, items, grid, patterns) }
+
   check_setup(items, grid, patterns)
   Deck { items, grid, patterns, cards: [], overlap: 0 }
 }

@@ -4,37 +4,38 @@ must only panic explicitly
 
 import random { Rng }
 import ./hands { Hand, count_possible_hands, nth_arrangement, numbers, shuffled_numbers }
-import ./sets { is_hand }
+import ./sets { is_hand, is_set_of }
 
 const most_put_back = 4
 
 // Returns `count` hands that differ from each other and from the printed ones, and that favor the
-// least used items. There have to be that many left. If the printed hands use the items evenly, so
-// do all of them together, or else it returns none after `max_redraws` tries.
+// least used items. There have to be that many left. With `must_be_even`, all the hands together
+// use the items evenly, or else it returns none after `max_redraws` tries.
 pub fn more_hands(
   printed: [Hand],
   item_count: Size,
   hand_size: Size,
   count: Size,
+  must_be_even: Bool,
   max_redraws: Size,
   edit rng: Rng,
 ) -> List<Hand>? {
   proved require 1 <= hand_size <= item_count
   proved require every hand in printed { is_hand(hand, item_count, hand_size) }
+  claim must_be_even or result is not none
   claim if result is some(hands) {
     hands.size == count and every hand in hands { is_hand(hand, item_count, hand_size) }
   }
 
   var tally = Tally { uses: List.filled(item_count, 0), in_use: Set() }
   for hand in printed { tally.add(hand) }
-  was_even = tally.is_even()
   var hands = List<Hand>()
   for _ in 0..count { hands.push(tally.draw(hand_size, edit rng)) }
 
   // In a game with few possible hands, all those of the least used items may be taken. Other
   // choices for the earlier hands may leave one free, so a few are put back and drawn again.
   var redraws_left = max_redraws
-  while was_even and not tally.is_even() {
+  while must_be_even and not tally.is_even() {
     if redraws_left == 0 { return none }
     redraws_left -= 1
     places = rng.sample(numbers(count), rng.between(1, most_put_back))
@@ -49,23 +50,31 @@ pub fn more_hands(
 type Tally { uses: List<Int>, in_use: Set<Hand> }
 
 fn Tally.add(edit self, hand: Hand) {
+  proved require is_set_of(hand, @uses.size)
+  claim @uses.size == old @uses.size
+
   _ = @in_use.add(hand)
   for item in hand { @uses[item] += 1 }
 }
 
 fn Tally.remove(edit self, hand: Hand) {
+  proved require is_set_of(hand, @uses.size)
+  claim @uses.size == old @uses.size
+
   _ = @in_use.swap_remove(hand)
   for item in hand { @uses[item] -= 1 }
 }
 
 fn Tally.is_even(self) -> Bool {
   fewest = @uses.min() else return true
-  @uses.all(count => count - 1 <= fewest)
+  @uses.all(count => count <= i128(fewest) + 1)
 }
 
 // Adds a hand of the least used items. If every layout of those is taken, it lets in the next item,
 // and so on.
 fn Tally.draw(edit self, hand_size: Size, edit rng: Rng) -> Hand {
+  claim @uses.size == old @uses.size and is_hand(result, @uses.size, hand_size)
+
   var items = shuffled_numbers(@uses.size, edit rng)  // This breaks ties by chance.
   items.sort_by_int(item => @uses[item])
   for pool_size in hand_size..=items.size {
@@ -79,6 +88,9 @@ fn Tally.draw(edit self, hand_size: Size, edit rng: Rng) -> Hand {
 
 // Returns the first arrangement of some of these items that isn't in use.
 fn Tally.free_hand(self, items: [Size], hand_size: Size) -> Hand? {
+  proved require hand_size <= items.size and is_set_of(items, @uses.size)
+  claim if result is some(hand) { is_hand(hand, @uses.size, hand_size) }
+
   enough = @in_use.size + 1
   for position in 0..min(count_possible_hands(items.size, hand_size) else enough, enough) {
     hand = nth_arrangement(copy items, hand_size, position)

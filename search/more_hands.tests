@@ -40,7 +40,7 @@ test "hands are added to an even deal exactly when some choice keeps it even" {
     printed = even_hands(item_count, hand_size, size, edit rng)
     free = all.filter(hand => not printed.has(hand))
     for count in 1..=free.size {
-      match more_hands(printed, item_count, hand_size, count, 2000, edit rng) {
+      match more_hands(printed, item_count, hand_size, count, must_be_even: true, 2000, edit rng) {
         some(added) => expect_new_and_even(printed, added, item_count, count)
         none => expect not can_even_out(uses_of(printed, item_count), free, count)
       }
@@ -55,8 +55,8 @@ fn cornered() -> List<Hand> {
 
 test "one more hand may be impossible where two are not" {
   var rng = random.new(each(1..=10))
-  expect more_hands(cornered(), 6, 2, count: 1, 100, edit rng) is none
-  added = more_hands(cornered(), 6, 2, count: 2, 100, edit rng) else []
+  expect more_hands(cornered(), 6, 2, count: 1, must_be_even: true, 100, edit rng) is none
+  added = more_hands(cornered(), 6, 2, count: 2, must_be_even: true, 100, edit rng) else []
   expect_new_and_even(cornered(), added, 6, count: 2)
 }
 
@@ -66,7 +66,7 @@ test "uneven hands get any number more, up to all that there are" (seed: Int) {
   printed = rng.sample(all, rng.between(2, 18))
   if gap(uses_of(printed, 5)) <= 1 { return }
   for count in 1..=all.size - printed.size {
-    added = more_hands(printed, 5, 2, count, max_redraws: 0, edit rng) else []
+    added = more_hands(printed, 5, 2, count, must_be_even: false, 0, edit rng) else []
     expect Set.of(printed + added).size == printed.size + count and added.all(hand => all.has(hand))
   }
 }
@@ -74,12 +74,13 @@ test "uneven hands get any number more, up to all that there are" (seed: Int) {
 test "uneven hands are evened out by the least used items" {
   var rng = random.new(each(1..=10))
   printed: List<Hand> = [[0, 1], [0, 2], [1, 2]]
-  added = more_hands(printed, 6, 2, count: 3, max_redraws: 0, edit rng) else []
+  added = more_hands(printed, 6, 2, count: 3, must_be_even: false, 0, edit rng) else []
   expect uses_of(printed + added, 6) == [2; 6]
 }
 
 test "any of the least used items may be on any square" {
   var rng = random.new(1)
-  draws = List.filled_by(200, _ => more_hands([[0, 1]], 6, 2, count: 1, 0, edit rng))
+  draws =
+    List.filled_by(200, _ => more_hands([[0, 1]], 6, 2, count: 1, must_be_even: true, 0, edit rng))
   expect Set.of(draws).size == 4 * 3
 }

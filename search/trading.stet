@@ -107,11 +107,8 @@ fn Market.trader(self, hand: Size) -> Trader {
 fn Trader.exceeds(self, limit: Int) -> Bool { @shared.any(count => count > limit) }
 
 fn Market.largest_overlap(self) -> Int {
-  numbers(@hands.size)
-      .filter(hand => hand >= @printed)
-      .filter_map(hand => @trader(hand).shared.max())
-      .max()
-    else 0
+  unprinted = numbers(@hands.size).filter(hand => hand >= @printed)
+  unprinted.filter_map(hand => @trader(hand).shared.max()).max() else 0
 }
 
 // Trades until no two hands share more than the limit. Returns false if it runs out of tries.
@@ -125,7 +122,8 @@ fn Market.reach(edit self, limit: Int, max_trades: Size, edit rng: Rng) -> Bool 
 
   while waiting.pop_front() is some(hand) {
     invariant @holders.size == old @holders.size and have_same_sizes(@hands, old @hands)
-    invariant is_waiting.size == @hands.size and every each in waiting { each < @hands.size }
+    invariant is_waiting.size == @hands.size and @printed == old @printed
+    invariant every each in waiting { @printed <= each < @hands.size }
     decreases 2 * trades_left + waiting.size
 
     is_waiting[hand] = false
@@ -162,7 +160,7 @@ fn Market.goes_blind(self, edit rng: Rng) -> Bool { rng.chance(1.0 / F64(@hands.
 // Each side gives the item that helps most, and the trade is undone if it does harm overall.
 fn Market.try_trade(edit self, edit first: Trader, edit second: Trader, limit: Int, edit rng: Rng) {
   proved require @has_trader(first, 0) and @has_trader(second, 0)
-  claim first.hand == old first.hand and second.hand == old second.hand
+  claim first.hand == old first.hand and second.hand == old second.hand and @printed == old @printed
   claim @holders.size == old @holders.size and have_same_sizes(@hands, old @hands)
 
   var first_only = @items_to_offer(first.hand, second.hand)
@@ -192,27 +190,40 @@ fn Market.try_trade(edit self, edit first: Trader, edit second: Trader, limit: I
 // overall.
 fn Market.try_exchange(edit self, trader: Trader, limit: Int, edit rng: Rng) {
   proved require @has_trader(trader, 0)
+  claim @printed == old @printed
   claim @holders.size == old @holders.size and have_same_sizes(@hands, old @hands)
 
   is_blind = @goes_blind(edit rng)
   choices = if is_blind { 1 } else { @hands[trader.hand].size }
-  common = @hands[trader.hand].filter(item => @holders[item].size > @fewest_uses)
-  given = rng.sample(common, choices)
-      .max_by(item => @holders[item].count(holder => trader.shared[holder] > limit))
-    else return
-  help = @holders[given].count(holder => trader.shared[holder] > limit)
+  common =
+    rng.sample(@hands[trader.hand].filter(item => @holders[item].size > @fewest_uses), choices)
+  prove every item in common { @hands[trader.hand].has(item) and item < @holders.size }
+  is_over = trader.shared.map(count => count > limit)
+  given = common.max_by(item => @count_holders(item, is_over)) else return
 
+  // Once that item is gone, these hands can't share another.
   var is_full = trader.shared.map(count => count >= limit)
-  for holder in @holders[given] { is_full[holder] = trader.shared[holder] > limit }
-  taken = @spare_items(trader.hand, choices, edit rng)
-      .min_by(item => @holders[item].count(holder => is_full[holder]))
-    else return
-  harm = @holders[taken].count(holder => is_full[holder])
-  if harm > help and not is_blind { return }
+  for holder in @holders[given] { is_full[holder] = is_over[holder] }
+  spare = @spare_items(trader.hand, choices, edit rng)
+  taken = spare.min_by(item => @count_holders(item, is_full)) else return
+  if @count_holders(taken, is_full) > @count_holders(given, is_over) and not is_blind { return }
+  @replace_item(trader.hand, given, taken)
+}
 
-  substitute(edit @hands[trader.hand], given, taken)
-  @holders[given].retain(holder => holder != trader.hand)
-  @holders[taken].push(trader.hand)
+fn Market.count_holders(self, item: Size, is_counted: [Bool]) -> Size {
+  proved require item < @holders.size and is_counted.size == @hands.size
+
+  @holders[item].count(holder => is_counted[holder])
+}
+
+fn Market.replace_item(edit self, hand: Size, given: Size, taken: Size) {
+  proved require hand < @hands.size and @hands[hand].has(given)
+  proved require taken < @holders.size and not @hands[hand].has(taken)
+  claim @holders.size == old @holders.size and have_same_sizes(@hands, old @hands)
+
+  substitute(edit @hands[hand], given, taken)
+  @holders[given].retain(holder => holder != hand)
+  @holders[taken].push(hand)
 }
 
 // Returns up to `count` items that the hand lacks, and that can be used once more. There may be far
