@@ -27,10 +27,12 @@ pub fn more_hands(
     hands.size == count and every hand in hands { is_hand(hand, item_count, hand_size) }
   }
 
-  var tally = Tally { uses: List.filled(item_count, 0), in_use: Set() }
-  for hand in printed { tally.add(hand) }
+  var tally = Tally { holders: List.filled(item_count, Set<Int>()), in_use: Set() }
+  for position, hand in printed { tally.add(position, hand) }
   var hands = List<Hand>()
-  for _ in 0..count { hands.push(tally.draw(hand_size, edit rng)) }
+  for place in 0..count {
+    hands.push(tally.draw(printed.size + place, hand_size, edit rng))
+  }
 
   // In a game with few possible hands, all those of the least used items may be taken. Other
   // choices for the earlier hands may leave one free, so a few are put back and drawn again.
@@ -39,47 +41,50 @@ pub fn more_hands(
     if redraws_left == 0 { return none }
     redraws_left -= 1
     places = rng.sample(numbers(count), rng.between(1, most_put_back))
-    for place in places { tally.remove(hands[place]) }
-    for place in places { hands[place] = tally.draw(hand_size, edit rng) }
+    for place in places { tally.remove(printed.size + place, hands[place]) }
+    for place in places {
+      hands[place] = tally.draw(printed.size + place, hand_size, edit rng)
+    }
   }
 
   hands
 }
 
-// `uses` has, for each item, the number of hands in use that hold it.
-type Tally { uses: List<Int>, in_use: Set<Hand> }
+// `holders` has, for each item, the positions of the hands in use that hold it.
+type Tally { holders: List<Set<Int>>, in_use: Set<Hand> }
 
-fn Tally.add(edit self, hand: Hand) {
-  proved require is_set_of(hand, @uses.size)
-  claim @uses.size == old @uses.size
+fn Tally.add(edit self, position: Int, hand: Hand) {
+  proved require is_set_of(hand, @holders.size)
+  claim @holders.size == old @holders.size
 
   _ = @in_use.add(hand)
-  for item in hand { @uses[item] += 1 }
+  for item in hand { _ = @holders[item].add(position) }
 }
 
-fn Tally.remove(edit self, hand: Hand) {
-  proved require is_set_of(hand, @uses.size)
-  claim @uses.size == old @uses.size
+fn Tally.remove(edit self, position: Int, hand: Hand) {
+  proved require is_set_of(hand, @holders.size)
+  claim @holders.size == old @holders.size
 
   _ = @in_use.swap_remove(hand)
-  for item in hand { @uses[item] -= 1 }
+  for item in hand { _ = @holders[item].swap_remove(position) }
 }
 
 fn Tally.is_even(self) -> Bool {
-  fewest = @uses.min() else return true
-  @uses.all(count => count <= i128(fewest) + 1)
+  uses = @holders.map(positions => Size(positions.size))
+  fewest = uses.min() else return true
+  uses.all(count => count <= fewest + 1)
 }
 
 // Adds a hand of the least used items. If every layout of those is taken, it lets in the next item,
 // and so on.
-fn Tally.draw(edit self, hand_size: Size, edit rng: Rng) -> Hand {
-  claim @uses.size == old @uses.size and is_hand(result, @uses.size, hand_size)
+fn Tally.draw(edit self, position: Int, hand_size: Size, edit rng: Rng) -> Hand {
+  claim @holders.size == old @holders.size and is_hand(result, @holders.size, hand_size)
 
-  var items = shuffled_numbers(@uses.size, edit rng)  // This breaks ties by chance.
-  items.sort_by_int(item => @uses[item])
+  var items = shuffled_numbers(@holders.size, edit rng)  // This breaks ties by chance.
+  items.sort_by_int(item => @holders[item].size)
   for pool_size in hand_size..=items.size {
     hand = @free_hand(rng.sample(items[..pool_size], pool_size), hand_size) else continue
-    @add(hand)
+    @add(position, hand)
     return hand
   }
 
@@ -88,8 +93,8 @@ fn Tally.draw(edit self, hand_size: Size, edit rng: Rng) -> Hand {
 
 // Returns the first arrangement of some of these items that isn't in use.
 fn Tally.free_hand(self, items: [Size], hand_size: Size) -> Hand? {
-  proved require hand_size <= items.size and is_set_of(items, @uses.size)
-  claim if result is some(hand) { is_hand(hand, @uses.size, hand_size) }
+  proved require hand_size <= items.size and is_set_of(items, @holders.size)
+  claim if result is some(hand) { is_hand(hand, @holders.size, hand_size) }
 
   enough = @in_use.size + 1
   for position in 0..min(count_possible_hands(items.size, hand_size) else enough, enough) {
