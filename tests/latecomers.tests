@@ -103,6 +103,14 @@ test "my own cards can be added to even if they're uneven, or there are none" {
   expect add(own_deck(6, []), 3).cards.size == 3
 }
 
+test "where there are cards to spare, adding narrows the gap in an uneven deck of my own" {
+  var rng = random.new(each(1..=5))
+  items = List<Int>.filled_by(30, item => item)
+  cards = List.filled_by(20, _ => rng.sample(items, 9).map(item => some(item)))
+  deck = Deck.of(items, Grid(3, 3), Grid(3, 3).lines(), cards)
+  expect gap(add(deck, each(1, 3))) < gap(deck)
+}
+
 test "asking for fewer than one card is refused" {
   count = each(0, -1, Int.min_value())
   expect add(deal(30, Grid(4, 4), 30), count) fails AddError.no_cards
