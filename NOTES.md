@@ -27,10 +27,9 @@
 - If every card can already win alone, nothing is moved, and a seed gives the cards that it gave before deals looked at this.
 - Moving items takes no numbers from my generator, so a later deal from the same generator isn't changed by it.
 - A deck from `Deck.of` has no overlap limit, so it isn't equal to a deck of the same cards that was dealt with one.
-- New cards favor the items that are on the fewest cards, even in an uneven deck of my own, and even if that makes them share more. An uneven deck is never refused for being uneven.
-- New cards may raise the deck's overlap, up to its limit if it has one.
-- Adding cards gives chances by moving items within the new cards alone. It doesn't fail because a new card can't win alone, or because an old one no longer can.
 - Cards can be added to a deck that has none.
+- Adding cards doesn't fail because a new card can't win alone, or because an old one no longer can.
+- Given a deck with an overlap limit, adding stops lowering the new cards' overlap as soon as it meets it.
 - An item that's listed twice is refused, and not merged. Items are compared exactly, so "Cat" and "cat" are two items.
 - A pattern is refused if it has only free squares, or was made for a grid of another size.
 - A free square isn't an item, so it doesn't count toward overlap.
