@@ -50,14 +50,15 @@ pub SetupError is Shown {
   }
 }
 
-// Each case holds the card's position.
-pub type CardError = bad_card(Size) | repeated_card(Size)
+// `bad_card` and `repeated_card` hold the card's position.
+pub type CardError = bad_card(Size) | repeated_card(Size) | over_limit(overlap: Size)
 
 pub CardError is Shown {
   fn text(self) -> Text {
     match self {
       :bad_card(card) => "card {card} doesn't fill the grid with different items from the list"
       :repeated_card(card) => "card {card} is the same as an earlier one"
+      :over_limit(shared) => "the cards' overlap is {shared}, which is over the limit"
     }
   }
 }
@@ -74,20 +75,23 @@ pub fn Deck.of(
   grid: Grid,
   patterns: [Pattern],
   take cards: List<Card<Item>>,
+  max_overlap: Int? = none,
 ) -> Deck<Item> fails SetupError | CardError {
   claim if succeeds {
     result.items == items
       and result.grid == grid
       and result.patterns == patterns
       and result.cards == old cards
-      and result.max_overlap is none
+      and result.max_overlap == max_overlap
   }
 
   // Good input is never refused, and a refusal names a real fault.
   claim succeeds
-    == (is_good_setup(items, grid, patterns) and are_good_cards(old cards, items, grid))
+    == (is_good_setup(items, grid, patterns)
+      and are_good_cards(old cards, items, grid)
+      and keep_limit(old cards, max_overlap))
   claim if fails SetupError(problem) { is_setup_fault(problem, items, grid, patterns) }
-  claim if fails CardError(problem) { is_card_fault(problem, old cards, items, grid) }
+  claim if fails CardError(problem) { is_card_fault(problem, old cards, items, grid, max_overlap) }
 
   check_setup(items, grid, patterns)
   known = Set.of(items)
@@ -281,15 +285,31 @@ pub spec fn are_good_cards<Item: Exact>(cards: [List<Item?>], items: [Item], gri
   cards.all_distinct(card => card) and every card in cards { is_card_of(card, items, grid) }
 }
 
+// Fewer than two cards have an overlap of 0, so no cards keep a limit below that.
+spec fn keep_limit<Item: Exact>(cards: [List<Item?>], max_overlap: Int?) -> Bool {
+  if max_overlap is some(limit) { limit >= 0 and share_at_most(cards, limit) } else { true }
+}
+
+spec fn share_at_most<Item: Exact>(cards: [List<Item?>], count: Int) -> Bool {
+  every a in 0..cards.size {
+    every b in 0..a { overlap(cards[a], cards[b]) <= count }
+  }
+}
+
 spec fn is_card_fault<Item: Exact>(
   problem: CardError,
   cards: [List<Item?>],
   items: [Item],
   grid: Grid,
+  max_overlap: Int?,
 ) -> Bool {
   match problem {
     :bad_card(position) => position < cards.size and not is_card_of(cards[position], items, grid)
     :repeated_card(position) => repeats_at(cards, position)
+    :over_limit(shared) => max_overlap is some(limit)
+      and limit < shared
+      and share_at_most(cards, shared)
+      and (shared == 0 or some_two_share(cards, shared))
   }
 }
 

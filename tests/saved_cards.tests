@@ -17,7 +17,7 @@ fn dealt() -> Deck<Int> {
 }
 
 fn give_back(deck: Deck<Int>) -> Deck<Int> {
-  Deck.of(deck.items, deck.grid, deck.patterns, deck.cards)
+  Deck.of(deck.items, deck.grid, deck.patterns, deck.cards, deck.max_overlap)
 }
 
 fn add(deck: Deck<Int>, count: Int) -> Deck<Int> {
