@@ -1,11 +1,11 @@
 # Notes
 
 ## Open questions about the spec
-- **Do the overlap limit and even use outrank a latecomer's card?** The ticket names neither, so rules 2 and 3 still hold when cards are added. A deck remembers the limit that it was dealt with, and adding fails before it breaks that limit or makes an even deck uneven. The alternative is to add the cards anyway.
+None.
 
 ## Rules that must always hold
 1. No card has the same item twice, and no two cards are the same.
-2. No two cards share more items than the overlap limit, even after cards are added.
+2. No two cards share more items than the deck's overlap limit, whether it was dealt or is my own, before or after adding.
 3. No item is on two more cards than another. My own cards needn't start that way, but adding cards never makes an even deck uneven.
 4. In a planned round, exactly one card wins first, on a turn in the stretch that I asked for.
 5. If a search finds nothing, I'm told so, and what I'm told is true. Good input isn't refused. I'm never handed cards or calls that break these rules.
@@ -18,7 +18,8 @@
 12. I never get a round with only some of the prizes. If I'm told that no order exists, none does.
 13. A claim for a prize is accepted exactly when the called items complete one of that prize's patterns on that card, whether or not the card is in play.
 14. A card that I've already printed never changes, and neither does its number.
-15. When I add cards, I get all that I asked for, or a failure.
+15. When I add cards, I get all that I asked for, or a failure. The overlap limit and even use outrank a latecomer's card.
+16. My own cards are refused for their overlap exactly when it's over the limit that I gave.
 
 ## Other rules
 - Cards with the same items in other places are different cards.
@@ -26,7 +27,8 @@
 - A deal gives cards a chance to win alone by moving items within a card, and never between cards. A card that could already win alone still can.
 - If every card can already win alone, nothing is moved, and a seed gives the cards that it gave before deals looked at this.
 - Moving items takes no numbers from my generator, so a later deal from the same generator isn't changed by it.
-- A deck from `Deck.of` has no overlap limit, so it isn't equal to a deck of the same cards that was dealt with one.
+- Two decks of the same cards are equal only if they have the same overlap limit, or neither has one.
+- Any other fault in my own cards is named before their overlap. Fewer than two cards have an overlap of 0, so a limit below 0 is always refused.
 - Cards can be added to a deck that has none.
 - Adding cards doesn't fail because a new card can't win alone, or because an old one no longer can.
 - Given a deck with an overlap limit, adding stops lowering the new cards' overlap as soon as it meets it.

@@ -170,8 +170,7 @@ pub AddError is Shown {
 }
 
 // Returns a larger deck, which has this one's cards as they are, and then `count` new ones. It
-// keeps the deck's overlap limit, if it was dealt with one, and it uses the items evenly if the
-// deck does.
+// keeps the deck's overlap limit, if it has one, and it uses the items evenly if the deck does.
 //
 // The new cards favor the least used items. As in `deal`, the search then lowers their overlap,
 // and moves items within them to give a chance to as many cards as it can, old and new.

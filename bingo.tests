@@ -58,7 +58,7 @@ test "a deal stops lowering the overlap once it meets the limit" {
   expect deal_balls(75, classic(), 30, max_overlap: 10).overlap == 10
 }
 
-test "a deck remembers the limit that it was dealt with, and a deck of my own has none" {
+test "a deck remembers the limit that it was dealt with, and one of my own that's given none has none" {
   deck = deal_balls(75, classic(), 30, max_overlap: 20)
   expect deck.max_overlap == 20 and deck.overlap < 20
   expect deal_balls(75, classic(), 30).max_overlap is none

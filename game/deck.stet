@@ -5,7 +5,7 @@ import ./grid { Grid, Pattern, is_made_for }
 import ./overlap { is_drawn_from, largest_overlap, overlap, some_two_share }
 
 // `overlap` is the most items that any two of the cards share. `max_overlap` is the limit that they
-// were dealt with, if any, which cards that are added have to keep too.
+// were dealt or given with, if any, which cards that are added have to keep too.
 pub type Deck<Item: Key + Copy + Owned> {
   pub readonly items: List<Item>,
   pub readonly grid: Grid,
@@ -70,6 +70,7 @@ pub NoSuchCard is Shown {
 }
 
 // Returns the deck of cards that you already have, such as ones that were dealt, printed and saved.
+// It keeps `max_overlap` as a dealt deck does, and cards that already share more are refused.
 pub fn Deck.of(
   items: [Item],
   grid: Grid,
@@ -100,7 +101,9 @@ pub fn Deck.of(
   }
 
   if find_repeat(cards) is some(position) { fail CardError.repeated_card(position) }
-  Deck { items, grid, patterns, overlap: largest_overlap(items, cards), cards }
+  shared = largest_overlap(items, cards)
+  if max_overlap is some(limit) and shared > limit { fail CardError.over_limit(shared) }
+  Deck { items, grid, patterns, cards, overlap: shared, max_overlap }
 }
 
 // Returns a game that has no cards yet.

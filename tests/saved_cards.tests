@@ -1,6 +1,6 @@
 // Saves a deck's cards, and gives them back as my own.
 
-import bingo { AddError, Deck, Grid }
+import bingo { AddError, Card, CardError, Deck, Grid }
 import random
 
 fn dealt() -> Deck<Int> {
@@ -16,8 +16,8 @@ fn dealt() -> Deck<Int> {
   )
 }
 
-fn give_back(deck: Deck<Int>) -> Deck<Int> {
-  Deck.of(deck.items, deck.grid, deck.patterns, deck.cards, deck.max_overlap)
+fn give_back(deck: Deck<Int>, max_overlap: Int?) -> Deck<Int> {
+  Deck.of(deck.items, deck.grid, deck.patterns, deck.cards, max_overlap)
 }
 
 fn add(deck: Deck<Int>, count: Int) -> Deck<Int> {
@@ -27,8 +27,27 @@ fn add(deck: Deck<Int>, count: Int) -> Deck<Int> {
 
 // Even use leaves a single card just one choice of items.
 test "saved cards keep their overlap limit when cards are added" {
-  saved = give_back(dealt())
+  saved = give_back(dealt(), max_overlap: 9)
   expect add(saved, 1) fails AddError.overlap_not_reached(11)
   expect saved == dealt()
   expect add(saved, 2).cards.size == 26 and add(saved, 2).overlap == 9
+}
+
+test "saved cards that are given back without a limit have none" {
+  larger = add(give_back(dealt(), none), 1)
+  expect larger.cards.size == 25 and larger.overlap == 11
+}
+
+test "cards that are already over the limit are refused, and I'm told their overlap" {
+  expect give_back(dealt(), max_overlap: each(8, 0, Int.min_value())) fails CardError.over_limit(9)
+  expect "{CardError.over_limit(9)}" == "the cards' overlap is 9, which is over the limit"
+}
+
+test "cards that share nothing keep a limit of 0, and none below it" {
+  letters = "abcdefgh".char_list()
+  grid = Grid(1, 2)
+  both: List<Card<Char>> = [['a', 'b'], ['c', 'd']]
+  cards = copy both[..each(0..=2)]
+  expect Deck.of(letters, grid, grid.lines(), cards, max_overlap: 0).max_overlap == 0
+  expect Deck.of(letters, grid, grid.lines(), cards, max_overlap: -1) fails CardError.over_limit(0)
 }
