@@ -111,6 +111,19 @@ test "where there are cards to spare, adding narrows the gap in an uneven deck o
   expect gap(add(deck, each(1, 3))) < gap(deck)
 }
 
+// The 30 cards have an overlap of 9, and leave out items 30 to 45, which would fill a card.
+fn with_new_items(max_overlap: Int?) -> Deck<Int> {
+  grid = Grid(4, 4)
+  items = List<Int>.filled_by(46, item => item)
+  Deck.of(items, grid, [grid.full_card()], deal(30, grid, 30).cards, max_overlap)
+}
+
+test "cards that are added to an uneven deck share out the unused items, and keep the overlap" {
+  larger = add(with_new_items(max_overlap: each(none, some(9))), each(2, 3))
+  expect larger.overlap == 9 and bingo.cards_that_cannot_win(larger) == []
+  for item in 30..46 { expect larger.cards.any(card => card.has(item)) }
+}
+
 test "asking for fewer than one card is refused" {
   count = each(0, -1, Int.min_value())
   expect add(deal(30, Grid(4, 4), 30), count) fails AddError.no_cards
