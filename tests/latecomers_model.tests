@@ -118,3 +118,89 @@ test "an uneven deck of my own takes any number of cards that there's room for" 
   count = rng.between(1, all.size - deck.cards.size)
   expect_grown(bingo.add_cards(deck, count, edit rng, max_trades: 50), deck, count)
 }
+
+// With a given number of cards, this is less the more the least used items are favored.
+fn unevenness(cards: [Card<Int>], items: [Int]) -> Int {
+  items.sum(item => cards.count(card => card.has(item)).pow(2))
+}
+
+// Returns the least unevenness that `count` of the free cards can leave within the limit.
+fn least_unevenness(
+  cards: [Card<Int>],
+  free: [Card<Int>],
+  items: [Int],
+  count: Int,
+  limit: Int,
+) -> Int? {
+  if count == 0 { return unevenness(cards, items) }
+  var outcomes = List<Int>()
+  for at, card in free {
+    if most_shared(card, cards) > limit { continue }
+    if least_unevenness(cards + [card], free[at + 1..], items, count - 1, limit) is some(least) {
+      outcomes.push(least)
+    }
+  }
+
+  outcomes.min()
+}
+
+// Returns an uneven deck in which no two cards have the same items, with or without a limit that
+// keeps it so, and a card of each set of items.
+fn random_uneven_deck(edit rng: Rng) -> (Deck<Int>, List<Card<Int>>) {
+  loop {
+    card_size = Size(rng.between(2, 4))
+    game = strips(Size(rng.between(card_size + 1, 7)), card_size, [])
+    sets =
+      all_cards(game.items, card_size).filter(card => card.filter_map(item => item).is_sorted())
+    deck = strips(game.items.size, card_size, rng.sample(sets, Size(rng.between(2, 6))))
+    if gap(deck.cards, deck.items) <= 1 { continue }
+    limit = if rng.chance(0.5) { some(rng.between(deck.overlap, card_size - 1)) } else { none }
+    return (Deck.of(deck.items, deck.grid, deck.patterns, deck.cards, limit), sets)
+  }
+}
+
+test "in a small uneven deck, low overlap comes first, and then the least used items" (seed: Int) {
+  var rng = random.new(seed)
+  (deck, sets) = random_uneven_deck(edit rng)
+  count = rng.between(1, 3)
+  for limit in (deck.max_overlap else deck.overlap)..=(deck.max_overlap
+      else deck.grid.columns - 1) {
+    least = least_unevenness(deck.cards, sets, deck.items, count, limit) else continue
+    larger = bingo.add_cards(deck, count, edit rng)
+    expect_grown(larger, deck, count)
+    expect larger.overlap <= limit and unevenness(larger.cards, larger.items) == least
+    return
+  }
+
+  if deck.max_overlap is none {
+    expect bingo.add_cards(deck, count, edit rng).overlap == deck.grid.columns
+  } else {
+    expect bingo.add_cards(deck, count, edit rng) fails :overlap_impossible(_)
+      | :overlap_not_reached(_)
+  }
+}
+
+// Whether some item of the card could give way to a less used one, with no more overlap than this.
+fn can_favor_more(deck: Deck<Int>, at: Size, limit: Int) -> Bool {
+  uses = deck.items.map(item => deck.cards.count(card => card.has(item)))
+  others = deck.cards[..at] + deck.cards[at + 1..]
+  card = deck.cards[at]
+  card.filter_map(square => square).any(given => deck.items.any(taken => {
+    uses[taken] + 1 < uses[given]
+      and not card.has(taken)
+      and most_shared(card.map(item => if item == given { some(taken) } else { item }), others)
+        <= limit
+  }))
+}
+
+test "a class's deck with new items keeps its overlap, and favors them as far as that allows" (
+  seed: Int,
+) {
+  var rng = random.new(seed)
+  game = strips(Size(rng.between(20, 30)), Size(rng.between(8, 16)), [])
+  dealt = bingo.deal(game.items, game.grid, game.patterns, 20, edit rng, max_trades: 200)
+  deck = strips(game.items.size + Size(rng.between(6, 20)), game.grid.columns, dealt.cards)
+  larger = bingo.add_cards(deck, rng.between(1, 6), edit rng, max_trades: 2000)
+  expect larger.overlap == deck.overlap
+  for at in 20..larger.cards.size { expect not can_favor_more(larger, at, deck.overlap) }
+}
