@@ -32,6 +32,7 @@ None.
 - Cards can be added to a deck that has none.
 - Adding cards doesn't fail because a new card can't win alone, or because an old one no longer can.
 - Given a deck with an overlap limit, adding stops lowering the new cards' overlap as soon as it meets it.
+- If cards added to an uneven deck with no limit have to raise its overlap, they favor the least used items as far as the new overlap allows.
 - An item that's listed twice is refused, and not merged. Items are compared exactly, so "Cat" and "cat" are two items.
 - A pattern is refused if it has only free squares, or was made for a grid of another size.
 - A free square isn't an item, so it doesn't count toward overlap.

@@ -33,6 +33,7 @@ import ./search/prize_calls { find_prize_calls }
 import ./search/prize_limits { openings_of }
 import ./search/sets { is_hand }
 import ./search/trading { lower_overlap, overlap_floor }
+import ./search/uneven { put_overlap_first }
 import ./search/hands { Hand, count_possible_hands, even_hands, numbers }
 
 pub type Grid = game_grid.Grid
@@ -172,8 +173,9 @@ pub AddError is Shown {
 // Returns a larger deck, which has this one's cards as they are, and then `count` new ones. It
 // keeps the deck's overlap limit, if it has one, and it uses the items evenly if the deck does.
 //
-// The new cards favor the least used items. As in `deal`, the search then lowers their overlap,
-// and moves items within them to give a chance to as many cards as it can, old and new.
+// The new cards favor the least used items, though in an uneven deck only as far as its limit, or
+// else its overlap, allows. As in `deal`, the search lowers their overlap, and then moves items
+// within them to give a chance to as many cards as it can, old and new.
 pub fn add_cards<Item: Key + Copy + Owned>(
   deck: Deck<Item>,
   count: Int,
@@ -243,6 +245,11 @@ pub fn add_cards<Item: Key + Copy + Owned>(
   hands += more_hands(hands, item_count, hand_size, count, must_be_even, max_trades, edit rng)
     else fail :uneven
   hands = lower_overlap(hands, item_count, goal, max_trades, edit rng, printed: deck.cards.size)
+  if not must_be_even {
+    allowed = deck.max_overlap else max(deck.overlap, floor)
+    hands = put_overlap_first(hands, deck.cards.size, item_count, allowed, max_trades, edit rng)
+  }
+
   larger = checked_deck(deck, hands, card_count)
   if deck.max_overlap is some(limit) and larger.overlap > limit {
     fail :overlap_not_reached(larger.overlap)

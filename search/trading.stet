@@ -1,6 +1,6 @@
 // Lowers the overlap between hands by trading items, one for one, which leaves each item's use as
 // it was. Hands that join printed ones have few others to trade with, so they also exchange items
-// for spare ones, which never widens the gap between the most and the least used item.
+// for spare ones, which are less used unless the caller lets them take any item.
 
 must not panic
 
@@ -41,12 +41,13 @@ pub fn lower_overlap(
   max_trades: Size,
   edit rng: Rng,
   printed: Size = 0,
+  any_item: Bool = false,
 ) -> List<Hand> {
   proved require goal >= 0 and every hand in hands { is_hand(hand, item_count, hands[0].size) }
   claim every hand in result { is_hand(hand, item_count, (old hands)[0].size) }
   claim result.size == old hands.size
 
-  var market = Market(hands, item_count, printed)
+  var market = Market(hands, item_count, printed, any_item)
   for limit in reverse goal..market.largest_overlap() {
     invariant have_same_sizes(hands, old hands)
       and every hand in hands { is_set_of(hand, item_count) }
@@ -58,34 +59,39 @@ pub fn lower_overlap(
   hands
 }
 
-// `holders` has, for each item, the positions of the hands that hold it. Their number stays from
-// `fewest_uses` to `most_uses`.
-type Market {
-  hands: List<Hand>,
-  holders: List<List<Size>>,
-  printed: Size,
+// `holders` has, for each item, the positions of the hands that hold it. An item is only exchanged
+// for a less used one, so that none falls below `fewest_uses`, unless `any_item` is set.
+pub type Market {
+  pub readonly hands: List<Hand>,
+  pub readonly holders: List<List<Size>>,
+  pub readonly printed: Size,
   fewest_uses: Size,
-  most_uses: Size,
+  any_item: Bool,
 }
   claim is_index_of(@holders, @hands)
   claim every hand in @hands { hand.size == @hands[0].size }
 
 // One side of a trade. `shared` counts the items that its hand shares with each other hand.
-type Trader { hand: Size, shared: List<Int> }
+pub type Trader { hand: Size, pub readonly shared: List<Int> }
 
 // An item to give, and how much giving it would add to the overlaps that are beyond the limit.
 type Offer { item: Size, cost: Int }
 
-fn Market.new(hands: [Hand], item_count: Size, printed: Size) -> Market {
+pub fn Market.new(
+  hands: [Hand],
+  item_count: Size,
+  printed: Size,
+  any_item: Bool = false,
+) -> Market {
   proved require every hand in hands { is_hand(hand, item_count, hands[0].size) }
   claim result.hands == hands and result.holders.size == item_count
 
   holders = index_of(hands, item_count)
-  uses = holders.map(positions => Size(positions.size))
-  Market { hands, holders, printed, fewest_uses: uses.min() else 0, most_uses: uses.max() else 0 }
+  fewest_uses = holders.map(positions => Size(positions.size)).min() else 0
+  Market { hands, holders, printed, fewest_uses, any_item }
 }
 
-fn Market.trader(self, hand: Size) -> Trader {
+pub fn Market.trader(self, hand: Size) -> Trader {
   proved require hand < @hands.size
   claim result.hand == hand and result.shared[hand] == 0 and @has_trader(result, 0)
 
@@ -106,13 +112,13 @@ fn Market.trader(self, hand: Size) -> Trader {
 
 fn Trader.exceeds(self, limit: Int) -> Bool { @shared.any(count => count > limit) }
 
-fn Market.largest_overlap(self) -> Int {
+pub fn Market.largest_overlap(self) -> Int {
   unprinted = numbers(@hands.size).filter(hand => hand >= @printed)
   unprinted.filter_map(hand => @trader(hand).shared.max()).max() else 0
 }
 
 // Trades until no two hands share more than the limit. Returns false if it runs out of tries.
-fn Market.reach(edit self, limit: Int, max_trades: Size, edit rng: Rng) -> Bool {
+pub fn Market.reach(edit self, limit: Int, max_trades: Size, edit rng: Rng) -> Bool {
   proved require limit >= 0
   claim @holders.size == old @holders.size and have_same_sizes(@hands, old @hands)
 
@@ -195,8 +201,10 @@ fn Market.try_exchange(edit self, trader: Trader, limit: Int, edit rng: Rng) {
 
   is_blind = @goes_blind(edit rng)
   choices = if is_blind { 1 } else { @hands[trader.hand].size }
-  common =
-    rng.sample(@hands[trader.hand].filter(item => @holders[item].size > @fewest_uses), choices)
+  common = rng.sample(
+    @hands[trader.hand].filter(item => @any_item or @holders[item].size > @fewest_uses),
+    choices,
+  )
   prove every item in common { @hands[trader.hand].has(item) and item < @holders.size }
   is_over = trader.shared.map(count => count > limit)
   given = common.max_by(item => @count_holders(item, is_over)) else return
@@ -204,7 +212,7 @@ fn Market.try_exchange(edit self, trader: Trader, limit: Int, edit rng: Rng) {
   // Once that item is gone, these hands can't share another.
   var is_full = trader.shared.map(count => count >= limit)
   for holder in @holders[given] { is_full[holder] = is_over[holder] }
-  spare = @spare_items(trader.hand, choices, edit rng)
+  spare = @spare_items(trader.hand, given, choices, edit rng)
   taken = spare.min_by(item => @count_holders(item, is_full)) else return
   if @count_holders(taken, is_full) > @count_holders(given, is_over) and not is_blind { return }
   @replace_item(trader.hand, given, taken)
@@ -216,7 +224,7 @@ fn Market.count_holders(self, item: Size, is_counted: [Bool]) -> Size {
   @holders[item].count(holder => is_counted[holder])
 }
 
-fn Market.replace_item(edit self, hand: Size, given: Size, taken: Size) {
+pub fn Market.replace_item(edit self, hand: Size, given: Size, taken: Size) {
   proved require hand < @hands.size and @hands[hand].has(given)
   proved require taken < @holders.size and not @hands[hand].has(taken)
   claim @holders.size == old @holders.size and have_same_sizes(@hands, old @hands)
@@ -226,10 +234,10 @@ fn Market.replace_item(edit self, hand: Size, given: Size, taken: Size) {
   @holders[taken].push(hand)
 }
 
-// Returns up to `count` items that the hand lacks, and that can be used once more. There may be far
-// too many to weigh them all, so it starts from a random one.
-fn Market.spare_items(self, hand: Size, count: Size, edit rng: Rng) -> List<Size> {
-  proved require @holders.size > 0
+// Returns up to `count` items that the hand lacks, and could take for the given one. There may be
+// far too many to weigh them all, so it starts from a random one.
+fn Market.spare_items(self, hand: Size, given: Size, count: Size, edit rng: Rng) -> List<Size> {
+  proved require given < @holders.size
   claim every item in result { item < @holders.size and not @holders[item].has(hand) }
 
   var spare = List<Size>()
@@ -237,7 +245,8 @@ fn Market.spare_items(self, hand: Size, count: Size, edit rng: Rng) -> List<Size
   for step in 0..@holders.size {
     if spare.size == count { break }
     item = (start + step) % @holders.size
-    if @holders[item].size < @most_uses and not @holders[item].has(hand) { spare.push(item) }
+    is_spare = @any_item or @holders[item].size < @holders[given].size
+    if is_spare and not @holders[item].has(hand) { spare.push(item) }
   }
 
   spare
@@ -341,7 +350,7 @@ spec fn Trader.has_shifted(self, before: Trader) -> Bool {
     and every at, count in @shared { before.shared[at] - 1 <= count <= before.shared[at] + 1 }
 }
 
-spec fn have_same_sizes(a: [Hand], b: [Hand]) -> Bool {
+pub spec fn have_same_sizes(a: [Hand], b: [Hand]) -> Bool {
   a.size == b.size and every at, hand in a { hand.size == b[at].size }
 }
 
