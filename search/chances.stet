@@ -14,7 +14,9 @@ pub fn cards_without_chance<Item: Key + Copy + Owned>(deck: Deck<Item>) -> List<
   claim every card in 0..deck.cards.size { result.has(card) == not can_win_alone(deck, card) }
   claim every at in 1..result.size { result[at - 1] < result[at] }
 
-  lines = lines_of(deck)
+  // A card's shortest lines are the quickest to ask about, and the likeliest to be lone.
+  var lines = lines_of(deck)
+  lines.sort_by_int(line => line.items.size)
   index = LineIndex(lines)
   var can_win = List.filled(deck.cards.size, false)
   for done, line in lines {
