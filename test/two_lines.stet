@@ -1,5 +1,5 @@
-// Checks that a large deck of few items is quick to deal for any two lines, to ask about and to add
-// to.
+// Checks that a large deck of few items is quick to deal for any two lines, to ask about, to add to
+// and to plan for.
 
 import bingo { Deck, Grid }
 import crc
@@ -26,10 +26,21 @@ fn check_hall(item_count: Size, grid: Grid, checksums: (u32, u32), unlucky: Size
   }
 }
 
+// So many cards of the same items tie with every line, and `plan` has to rule out each of those.
+fn check_hopeless() {
+  deck = deal(16, Grid(4, 4), card_count: 10_000)
+  tasks.isolated(limits: limit(5s), () => {
+    var rng = random.new(1)
+    _ = bingo.plan(deck, 1, 16, edit rng) catch :impossible { return }
+    panic("a card won alone")
+  })
+}
+
 fn main() {
   classic = Grid(5, 5, free: [(2, 2)])
   check_hall(24, classic, checksums: (606022624, 223132457), unlucky: 0)
   check_hall(20, Grid(4, 4), checksums: (4033716938, 2914645643), unlucky: 5241)
+  check_hopeless()
 
   deck = deal(24, classic, card_count: 3000)
   _ = tasks.isolated(limits: limit(2s), () => {
