@@ -4,7 +4,8 @@ must not panic
 
 import random { Rng }
 import ./hands { numbers }
-import ./lines { Line, is_line, is_usable }
+import ./line_index { LineIndex }
+import ./lines { Line, is_line, is_lone, is_usable }
 import ./safe_calls { choose_safe_calls }
 import ./sets { is_set_of }
 
@@ -12,6 +13,10 @@ import ./sets { is_set_of }
 pub data Stretch { earliest: Size, latest: Size }
 
 pub type Outcome = found(List<Size>) | impossible | gave_up
+
+// Most decks have a usable line among their first few, and an index costs about as much as reading
+// all the lines this many times.
+const misses_before_index = 50
 
 // Each attempt picks a line to win, and calls other items around it that complete no other line.
 // The lines take turns in a random order, so that no card is favored for its place in the deck.
@@ -38,7 +43,7 @@ pub fn find_calls(
 
   rng.shuffle(edit short_lines)
 
-  var waiting = Deque<Size>(), attempts_left = max_attempts
+  var waiting = Deque<Size>(), attempts_left = max_attempts, index: LineIndex? = none
   for done, at in short_lines {
     invariant waiting.items() == short_lines[..done]
 
@@ -52,8 +57,17 @@ pub fn find_calls(
     }
 
     invariant stretch.earliest > 1 or attempts_left == max_attempts
+    invariant if index is some(rivals) {
+      every line: Line { rivals.has_rival(line) == not is_lone(line, lines) }
+    }
+
     decreases attempts_left + waiting.size
 
+    if index is none and short_lines.size - waiting.size > misses_before_index {
+      index = LineIndex(lines)
+    }
+
+    if index is some(rivals) and not rivals.is_lone(lines[at]) { continue }
     if not can_win_first(lines[at], lines, item_count) { continue }
     if attempts_left == 0 { return :gave_up }
     attempts_left -= 1
