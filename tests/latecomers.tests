@@ -192,6 +192,14 @@ test "in a crowded deck, the latecomers and the printed cards can all win alone"
   expect larger.cards[..30] == deck.cards and bingo.cards_that_cannot_win(larger) == []
 }
 
+test "a latecomer takes no printed card's chance, in a class with only twelve items" {
+  seed = each(1..=100)
+  deck = deal(12, free_center(), 25, seed: seed)
+  listed = bingo.cards_that_cannot_win(add(deck, 1, seed))
+  expect listed.filter(card => card < 25) == bingo.cards_that_cannot_win(deck)
+  if seed == 5 { expect listed == [] }
+}
+
 test "a latecomer's card is turned round so that a printed card keeps its chance" {
   grid = Grid(1, 2)
   deck = Deck.of([0, 1, 2], grid, [grid.pattern("first", [(0, 0)])], [[0, 1]])
