@@ -1,6 +1,6 @@
 // Adds cards to small random decks, and compares that with a slow model that tries every choice.
 
-import bingo { AddError, Card, DealError, Deck, Grid }
+import bingo { AddError, Card, DealError, Deck, Grid, Pattern }
 import random { Rng }
 
 fn strips(item_count: Size, card_size: Size, cards: List<Card<Int>>) -> Deck<Int> {
@@ -203,4 +203,74 @@ test "a class's deck with new items keeps its overlap, and favors them as far as
   larger = bingo.add_cards(deck, rng.between(1, 6), edit rng, max_trades: 2000)
   expect larger.overlap == deck.overlap
   for at in 20..larger.cards.size { expect not can_favor_more(larger, at, deck.overlap) }
+}
+
+// Returns the cards that have a pattern whose items complete no pattern of any other card.
+fn lone_winners(cards: [Card<Int>], patterns: [Pattern]) -> List<Int> {
+  List<Int>.filled_by(cards.size, at => at).filter(at => patterns.any(pattern => {
+    called = pattern.squares.map(square => cards[at][square])
+    cards.count(card => patterns.any(each => each.squares.all(square => called.has(card[square]))))
+      == 1
+  }))
+}
+
+// Returns how many of the deck's cards can win alone among these, and then how many new ones can.
+fn count_chances(cards: [Card<Int>], deck: Deck<Int>) -> (Int, Int) {
+  winners = lone_winners(cards, deck.patterns)
+  (winners.count(at => at < deck.cards.size), winners.count(at => at >= deck.cards.size))
+}
+
+// Returns a few cards of my own, even or not, whose patterns are short enough to be in one
+// another's way. Any limit is one that every card keeps, so that it doesn't keep them apart.
+fn random_crowded_deck(edit rng: Rng) -> Deck<Int> {
+  card_size = Size(rng.between(2, 4))
+  game = strips(Size(rng.between(max(card_size, 3), 5)), card_size, [])
+  places = List<(Int, Int)>.filled_by(card_size, column => (0, column))
+  patterns = List.filled_by(rng.between(1, 3), at => {
+    game.grid.pattern("{at}", rng.sample(places, Size(rng.between(1, card_size))))
+  })
+
+  cards = rng.sample(all_cards(game.items, card_size), Size(rng.between(1, 4)))
+  limit = if rng.chance(0.5) { some(Int(card_size)) } else { none }
+  Deck.of(game.items, game.grid, patterns, cards, limit)
+}
+
+fn choices(free: [Card<Int>], count: Int) -> List<List<Card<Int>>> {
+  if count == 0 { return [[]] }
+  var all = List<List<Card<Int>>>()
+  for at, card in free {
+    all += choices(free[..at], count - 1).map(rest => rest + [card])
+  }
+
+  all
+}
+
+test "in a small game, no cards that are as even and overlap no more keep more printed chances" (
+  seed: Int,
+) {
+  var rng = random.new(seed)
+  deck = random_crowded_deck(edit rng)
+  free = all_cards(deck.items, deck.grid.columns).filter(card => not deck.cards.has(card))
+  count = if free.size < 60 { rng.between(1, 2) } else { 1 }
+  larger = bingo.add_cards(deck, count, edit rng, max_trades: 200) catch :uneven { return }
+  expect_grown(larger, deck, count)
+  (printed_chances, _) = count_chances(larger.cards, deck)
+  for added in choices(free, count) {
+    cards = deck.cards + added
+    if unevenness(cards, deck.items) > unevenness(larger.cards, deck.items) { continue }
+    if strips(deck.items.size, deck.grid.columns, copy cards).overlap > larger.overlap { continue }
+    expect count_chances(cards, deck).0 <= printed_chances
+  }
+}
+
+test "in a small game, a single card can win if some layout lets it at no printed card's cost" (
+  seed: Int,
+) {
+  var rng = random.new(seed)
+  deck = random_crowded_deck(edit rng)
+  larger = bingo.add_cards(deck, 1, edit rng, max_trades: 200) catch :uneven { return }
+  items = larger.cards[deck.cards.size].filter_map(square => square)
+  for card in all_cards(items, items.size).filter(card => not deck.cards.has(card)) {
+    expect count_chances(deck.cards + [card], deck) <= count_chances(larger.cards, deck)
+  }
 }
