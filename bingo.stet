@@ -32,6 +32,7 @@ import ./search/opening { are_openings }
 import ./search/prize_calls { find_prize_calls }
 import ./search/prize_limits { openings_of }
 import ./search/sets { is_hand }
+import ./search/sparing { spare_printed }
 import ./search/trading { lower_overlap, overlap_floor }
 import ./search/uneven { put_overlap_first }
 import ./search/hands { Hand, count_possible_hands, even_hands, numbers }
@@ -174,8 +175,9 @@ pub AddError is Shown {
 // keeps the deck's overlap limit, if it has one, and it uses the items evenly if the deck does.
 //
 // The new cards favor the least used items, though in an uneven deck only as far as its limit, or
-// else its overlap, allows. As in `deal`, the search lowers their overlap, and then moves items
-// within them to give a chance to as many cards as it can, old and new.
+// else its overlap, allows. As in `deal`, the search lowers their overlap. It then changes them,
+// at no cost in that or in even use, so that the printed cards keep their chances to win alone, and
+// after that so that the new ones have theirs.
 pub fn add_cards<Item: Key + Copy + Owned>(
   deck: Deck<Item>,
   count: Int,
@@ -250,12 +252,39 @@ pub fn add_cards<Item: Key + Copy + Owned>(
     hands = put_overlap_first(hands, deck.cards.size, item_count, allowed, max_trades, edit rng)
   }
 
-  larger = checked_deck(deck, hands, card_count)
+  var larger = checked_deck(deck, hands, card_count)
   if deck.max_overlap is some(limit) and larger.overlap > limit {
     fail :overlap_not_reached(larger.overlap)
   }
 
+  if takes_a_chance(larger, deck) {
+    var own_rng = branch_off(rng)
+    hands = spare_printed(
+      hands,
+      deck.cards.size,
+      item_count,
+      shapes_of(deck),
+      larger.overlap,
+      edit own_rng,
+    )
+    sparing = checked_deck(deck, hands, card_count)
+    if sparing.overlap > larger.overlap { panic("sparing the printed cards raised the overlap") }
+    larger = sparing
+  }
+
   game_deck.with_limit(give_chances(larger, deck, hands, rng), deck.max_overlap)
+}
+
+// Says whether some printed card could win alone, and can't in the larger deck.
+fn takes_a_chance<Item: Key + Copy + Owned>(larger: Deck<Item>, printed: Deck<Item>) -> Bool {
+  unlucky = cards_that_cannot_win(larger).count(card => card < printed.cards.size)
+  unlucky > 0 and unlucky > cards_that_cannot_win(printed).size
+}
+
+// The caller's generator is left as it is, so what a seed deals next doesn't depend on who can win.
+fn branch_off(rng: Rng) -> Rng {
+  var spare_rng = copy rng
+  random.new(spare_rng.next())
 }
 
 // It's the same game, and each printed card is as it was, under its number.
@@ -322,9 +351,7 @@ fn give_chances<Item: Key + Copy + Owned>(
   if waiting.is_empty() { return deck }
   prove not can_win_alone(deck, waiting[0])
 
-  // The caller's generator is left as it is, so what a seed deals next doesn't depend on this.
-  var spare_rng = copy rng
-  var own_rng = random.new(spare_rng.next())
+  var own_rng = branch_off(rng)
   arranged = arrange(
     hands,
     printed.cards.size,
@@ -339,6 +366,7 @@ fn give_chances<Item: Key + Copy + Owned>(
 }
 
 fn shapes_of<Item: Key + Copy + Owned>(deck: Deck<Item>) -> List<Shape> {
+  claim result.size > 0
   claim every shape in result { is_shape(shape, deck.grid.is_free.count_of(false)) }
 
   positions = numbers(deck.grid.items_per_card())

@@ -177,7 +177,7 @@ fn Layout.keep(edit self, line: Line) {
   for item in line.items { _ = @keepers.get_or_insert(item, Set()).add(line.card) }
 }
 
-fn line_of(card: Size, hand: Hand, shape: Shape) -> Line {
+pub fn line_of(card: Size, hand: Hand, shape: Shape) -> Line {
   proved require is_shape(shape, hand.size)
   claim result.card == card and result.items.size > 0
 

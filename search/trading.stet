@@ -110,7 +110,7 @@ pub fn Market.trader(self, hand: Size) -> Trader {
   Trader { hand, shared }
 }
 
-fn Trader.exceeds(self, limit: Int) -> Bool { @shared.any(count => count > limit) }
+pub fn Trader.exceeds(self, limit: Int) -> Bool { @shared.any(count => count > limit) }
 
 pub fn Market.largest_overlap(self) -> Int {
   unprinted = numbers(@hands.size).filter(hand => hand >= @printed)
@@ -232,6 +232,19 @@ pub fn Market.replace_item(edit self, hand: Size, given: Size, taken: Size) {
   substitute(edit @hands[hand], given, taken)
   @holders[given].retain(holder => holder != hand)
   @holders[taken].push(hand)
+}
+
+// Gives a hand each of two items on the square where it has the other, if it does.
+pub fn Market.switch_items(edit self, hand: Size, first: Size, second: Size) {
+  proved require hand < @hands.size and max(first, second) < @holders.size
+  claim @holders.size == old @holders.size and have_same_sizes(@hands, old @hands)
+
+  match (@hands[hand].find(first), @hands[hand].find(second)) {
+    (some(a), some(b)) => @hands[hand].swap(a, b)
+    (some(_), none) => @replace_item(hand, first, second)
+    (none, some(_)) => @replace_item(hand, second, first)
+    (none, none) => {}
+  }
 }
 
 // Returns up to `count` items that the hand lacks, and could take for the given one. There may be

@@ -200,6 +200,13 @@ test "a latecomer takes no printed card's chance, in a class with only twelve it
   if seed == 5 { expect listed == [] }
 }
 
+test "twenty latecomers take no printed card's chance, even where few of them can have one" {
+  (item_count, grid) = each((8, free_center()), (9, Grid(3, 3)), (12, free_center()))
+  deck = deal(item_count, grid, 30, seed: each(1..=3))
+  listed = bingo.cards_that_cannot_win(add(deck, 20))
+  expect listed.filter(card => card < 30) == bingo.cards_that_cannot_win(deck)
+}
+
 test "a latecomer's card is turned round so that a printed card keeps its chance" {
   grid = Grid(1, 2)
   deck = Deck.of([0, 1, 2], grid, [grid.pattern("first", [(0, 0)])], [[0, 1]])

@@ -245,9 +245,7 @@ fn choices(free: [Card<Int>], count: Int) -> List<List<Card<Int>>> {
   all
 }
 
-test "in a small game, no cards that are as even and overlap no more keep more printed chances" (
-  seed: Int,
-) {
+fn check_printed_chances(seed: Int) {
   var rng = random.new(seed)
   deck = random_crowded_deck(edit rng)
   free = all_cards(deck.items, deck.grid.columns).filter(card => not deck.cards.has(card))
@@ -261,6 +259,17 @@ test "in a small game, no cards that are as even and overlap no more keep more p
     if strips(deck.items.size, deck.grid.columns, copy cards).overlap > larger.overlap { continue }
     expect count_chances(cards, deck).0 <= printed_chances
   }
+}
+
+test "in a small game, no cards that are as even and overlap no more keep more printed chances" (
+  seed: Int,
+) {
+  check_printed_chances(seed)
+}
+
+// Here any one move toward the best cards would repeat a card, or raise the overlap.
+test "printed chances are kept even where that takes several moves at once" {
+  check_printed_chances(each(4381, 8554, 249108103171))
 }
 
 test "in a small game, a single card can win if some layout lets it at no printed card's cost" (

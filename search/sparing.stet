@@ -1,0 +1,186 @@
+// Changes new hands so that they spare the printed cards' chances to win alone, at no cost in
+// overlap or in even use.
+
+must not panic
+
+import random { Rng }
+import ./arranging { Shape, is_shape }
+import ./damage { Damage }
+import ./hands { Hand }
+import ./sets { is_hand }
+import ./trading { Market, have_same_sizes }
+
+// Not every chance can always be spared, so the search has to stop somewhere. A try compares a
+// card's lines with the printed cards', so a game with many cards or patterns gets fewer tries.
+const tries_per_hand = 10_000
+const max_lines_read = 500_000_000
+
+// The best hands may lie beyond worse ones. A step that adds this much to the cost is kept about
+// one time in three, and one that takes a printed card's chance about one time in 150.
+const temperature = 0.2
+const most_moves = 4
+
+// Returns the best hands that it finds: those that take the fewest printed cards' chances, and then
+// those that leave the fewest new cards with none. Hands that were all different still are.
+pub fn spare_printed(
+  hands: [Hand],
+  printed: Size,
+  item_count: Size,
+  shapes: [Shape],
+  overlap: Int,
+  edit rng: Rng,
+) -> List<Hand> {
+  proved require printed < hands.size and shapes.size > 0
+  proved require every hand in hands { is_hand(hand, item_count, hands[0].size) }
+  proved require every shape in shapes { is_shape(shape, hands[0].size) }
+  claim result.size == hands.size
+  claim every hand in result { is_hand(hand, item_count, hands[0].size) }
+
+  var search = Search {
+    market: Market(hands, item_count, printed),
+    in_use: Set.of(hands),
+    damage: Damage(hands, printed, shapes),
+    overlap,
+  }
+
+  var best = copy hands[printed..], least = search.damage.counts()
+  lines_per_try = i128(shapes.size) * hands.size
+  tries = Int(min(tries_per_hand * i128(hands.size - printed), max_lines_read / lines_per_try))
+  for done in 0..tries {
+    invariant search.market.printed == printed and search.market.holders.size == item_count
+    invariant have_same_sizes(search.market.hands, hands) and best.size == hands.size - printed
+    invariant every hand in best { is_hand(hand, item_count, hands[0].size) }
+
+    // With the printed cards safe, it isn't worth long: in a crowded deck no new card can win.
+    (lost, hopeless) = least
+    if lost == 0 and (hopeless == 0 or done >= tries_per_hand) { break }
+    search.try_step(edit rng)
+    if search.damage.counts() < least {
+      best = copy search.market.hands[printed..]
+      least = search.damage.counts()
+    }
+  }
+
+  hands[..printed] + best
+}
+
+// No new hand comes to share more than `overlap` with another.
+type Search { market: Market, in_use: Set<Hand>, damage: Damage, overlap: Int }
+  claim @market.printed < @market.hands.size and @damage.spoiled.size == @market.hands.size
+  claim every hand in @market.hands {
+    every shape in @damage.shapes { is_shape(shape, hand.size) }
+  }
+
+// The card gets one of the two items wherever it has the other, so a switch undoes itself.
+data Switch { card: Size, first: Size, second: Size }
+
+// Changes a few new hands, and undoes that if it breaks a rule, or usually if it does more damage.
+// It may take several moves at once, since the hands in between may break a rule.
+fn Search.try_step(edit self, edit rng: Rng) {
+  claim @has_sizes_of(old self)
+
+  var switches = List<Switch>(), former = Map<Size, Hand>()
+  for _ in 0..most_moves {
+    invariant @has_sizes_of(old self) and @can_make(switches)
+    invariant every card, _ in former { card < @market.hands.size }
+
+    for switch in @pick_move(edit rng) {
+      _ = former.get_or_insert(switch.card, @market.hands[switch.card])
+      @make(switch)
+      switches.push(switch)
+    }
+
+    if rng.chance(0.75) { break }
+  }
+
+  cards = former.keys()
+  for _, hand in former { _ = @in_use.swap_remove(hand) }
+  if @keep_rules(cards) {
+    before = cost(@damage)
+    @recount(cards)
+    if not rng.chance(((before - cost(@damage)) / temperature).exp()) {
+      @undo(switches)
+      @recount(cards)
+    }
+  } else {
+    @undo(switches)
+  }
+
+  for card in cards { _ = @in_use.add(@market.hands[card]) }
+}
+
+// Returns a swap within a new card, an exchange for a less used item, or a trade with another.
+fn Search.pick_move(self, edit rng: Rng) -> List<Switch> {
+  claim @can_make(result)
+
+  card = @pick_card(edit rng)
+  hand = @market.hands[card]
+  holders = @market.holders
+  first = rng.choice(hand) else return []
+  second = if rng.chance(0.5) { hand[rng.below(hand.size)] } else { Size(rng.below(holders.size)) }
+  switch = Switch { card, first, second }
+  if hand.has(second) or holders[second].size < holders[first].size { return [switch] }
+
+  partners = holders[second].filter(
+    other => other >= @market.printed and not @market.hands[other].has(first)
+  )
+  partner = rng.choice(partners) else return []
+  [switch, Switch { ..switch, card: partner }]
+}
+
+// Favors the cards that take a printed card's chance, which may be a few among thousands.
+fn Search.pick_card(self, edit rng: Rng) -> Size {
+  claim result < @market.hands.size
+
+  if rng.chance(0.5) and @damage.pick_spoiler(edit rng) is some(card) { return card }
+  rng.between(@market.printed, @market.hands.size - 1)
+}
+
+// Says whether these cards differ from each other and from those in use, and share few enough
+// items.
+fn Search.keep_rules(self, cards: [Size]) -> Bool {
+  proved require every card in cards { card < @market.hands.size }
+
+  hands = Set.of(cards.map(card => @market.hands[card]))
+  hands.size == cards.size
+    and not hands.any(hand => @in_use.has(hand))
+    and not cards.any(card => @market.trader(card).exceeds(@overlap))
+}
+
+fn Search.make(edit self, switch: Switch) {
+  proved require @can_make([switch])
+  claim @has_sizes_of(old self)
+
+  @market.switch_items(switch.card, switch.first, switch.second)
+}
+
+fn Search.undo(edit self, switches: [Switch]) {
+  proved require @can_make(switches)
+  claim @has_sizes_of(old self)
+
+  for switch in reverse switches { @make(switch) }
+}
+
+fn Search.recount(edit self, cards: [Size]) {
+  proved require every card in cards { card < @market.hands.size }
+  claim @has_sizes_of(old self)
+
+  for card in cards { @damage.set_hand(card, @market.hands[card]) }
+}
+
+// A printed card counts for more the more new cards are in its way, so that moving one is progress.
+fn cost(damage: Damage) -> F64 {
+  damage.lost.values().sum(spoilers => F64(spoilers).sqrt()) + F64(damage.hopeless.size) / 2.0
+}
+
+spec fn Search.can_make(self, switches: [Switch]) -> Bool {
+  every switch in switches {
+    switch.card < @market.hands.size and max(switch.first, switch.second) < @market.holders.size
+  }
+}
+
+spec fn Search.has_sizes_of(self, other: Search) -> Bool {
+  @market.printed == other.market.printed
+    and @market.holders.size == other.market.holders.size
+    and have_same_sizes(@market.hands, other.market.hands)
+}
