@@ -160,6 +160,19 @@ test "a class's deck takes latecomers within a limit that has a little room" {
   expect larger.overlap <= 10 and gap(larger) <= 1
 }
 
+// Any 16 of the 30 items keep the use even, and only a few of those 145 million keep the limit.
+test "a class's deck with no room in its limit takes a single card if there is one" {
+  seed = each(1, 3, 4, 6, 7, 8)
+  larger = add(deal(30, Grid(4, 4), 30, max_overlap: 9, seed), 1, seed)
+  expect larger.cards.size == 31 and larger.overlap == 9 and gap(larger) == 1
+}
+
+test "a class's deck with no room in its limit refuses a single card if there is none" {
+  seed = each(2, 5)
+  deck = deal(30, Grid(4, 4), 30, max_overlap: 9, seed)
+  expect add(deck, 1, seed) fails AddError.overlap_not_reached(10)
+}
+
 // Either card leaves out just the items of the other, so the third has to share two with one.
 test "a search that can't keep the limit says how near it came" {
   expect add(deal(6, Grid(1, 3), 2, max_overlap: 1), 1) fails AddError.overlap_not_reached(2)
