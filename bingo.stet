@@ -28,6 +28,7 @@ import ./search/calling { Stretch, find_calls }
 import ./search/chances { cards_without_chance }
 import ./search/lines { lines_of, winner_has_usable_line }
 import ./search/more_hands { more_hands }
+import ./search/one_hand { find_hand }
 import ./search/opening { are_openings }
 import ./search/prize_calls { find_prize_calls }
 import ./search/prize_limits { openings_of }
@@ -253,6 +254,17 @@ pub fn add_cards<Item: Key + Copy + Owned>(
   }
 
   var larger = checked_deck(deck, hands, card_count)
+
+  // A single card has few enough choices to try them all before it's refused.
+  if count == 1 and deck.max_overlap is some(limit) and larger.overlap > limit {
+    printed = hands_of(deck)
+    if find_hand(printed, item_count, hand_size, Size(limit), must_be_even, max_trades, edit rng)
+        is some(hand) {
+      hands = printed + [hand]
+      larger = checked_deck(deck, hands, card_count)
+    }
+  }
+
   if deck.max_overlap is some(limit) and larger.overlap > limit {
     fail :overlap_not_reached(larger.overlap)
   }

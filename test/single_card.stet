@@ -26,7 +26,7 @@ fn has_card(deck: Deck<Int>) -> Bool {
   var set = (u64(1) << deck.grid.items_per_card()) - 1
   while set < u64(1) << deck.items.size {
     if printed.all(other => (set & other).count_ones() <= deck.overlap)
-        and (may_be_uneven or is_even([set] + printed, deck.items.size)) {
+        and (may_be_uneven or is_even([set] + copy printed, deck.items.size)) {
       return true
     }
 
