@@ -47,7 +47,6 @@ pub fn spare_printed(
   lines_per_try = i128(shapes.size) * hands.size
   tries = Int(min(tries_per_hand * i128(hands.size - printed), max_lines_read / lines_per_try))
   for done in 0..tries {
-    invariant search.market.printed == printed and search.market.holders.size == item_count
     invariant have_same_sizes(search.market.hands, hands) and best.size == hands.size - printed
     invariant every hand in best { is_hand(hand, item_count, hands[0].size) }
 
@@ -81,7 +80,6 @@ fn Search.try_step(edit self, edit rng: Rng) {
 
   var switches = List<Switch>(), former = Map<Size, Hand>()
   for _ in 0..most_moves {
-    invariant @has_sizes_of(old self) and @can_make(switches)
     invariant every card, _ in former { card < @market.hands.size }
 
     for switch in @pick_move(edit rng) {

@@ -30,7 +30,7 @@ fn play<Item: Key + Copy + Owned>(items: List<Item>) {
   var rng = random.new(1)
   grid = Grid(1, 2)
   cards = bingo.deal(items, grid, grid.lines(), card_count: 2, edit rng).cards
-  deck = Deck.of(items, grid, grid.lines(), cards)
+  deck = Deck.of(items, grid, grid.lines(), cards, max_overlap: 2)
   if bingo.add_cards(deck, 1, edit rng).cards[..2] != cards { panic("a printed card has changed") }
   round = bingo.plan(deck, earliest: 2, latest: 3, edit rng)
   won_by = deck.check_claim(round.winner, round.calls)
