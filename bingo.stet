@@ -269,7 +269,7 @@ pub fn add_cards<Item: Key + Copy + Owned>(
     fail :overlap_not_reached(larger.overlap)
   }
 
-  if takes_a_chance(larger, deck) {
+  if adds_unlucky_cards(larger, deck) {
     var own_rng = branch_off(rng)
     hands = spare_printed(
       hands,
@@ -287,9 +287,9 @@ pub fn add_cards<Item: Key + Copy + Owned>(
   game_deck.with_limit(give_chances(larger, deck, hands, rng), deck.max_overlap)
 }
 
-// Says whether some printed card could win alone, and can't in the larger deck.
-fn takes_a_chance<Item: Key + Copy + Owned>(larger: Deck<Item>, printed: Deck<Item>) -> Bool {
-  unlucky = cards_that_cannot_win(larger).count(card => card < printed.cards.size)
+// Says whether a new card can't win alone, or a printed one no longer can.
+fn adds_unlucky_cards<Item: Key + Copy + Owned>(larger: Deck<Item>, printed: Deck<Item>) -> Bool {
+  unlucky = cards_that_cannot_win(larger).size
   unlucky > 0 and unlucky > cards_that_cannot_win(printed).size
 }
 

@@ -10,10 +10,10 @@ import ./hands { Hand }
 import ./sets { is_hand }
 import ./trading { Market, have_same_sizes }
 
-// Not every chance can always be spared, so the search has to stop somewhere. A try compares a
-// card's lines with the printed cards', so a game with many cards or patterns gets fewer tries.
-const tries_per_hand = 10_000
-const max_lines_read = 500_000_000
+// Not every chance can be spared, so the search stops once it has ceased to gain. A try compares a
+// card's lines and items with every other card's, so a large game gets fewer tries.
+const tries_per_gain = 10_000
+const max_reads = 500_000_000
 
 // The best hands may lie beyond worse ones. A step that adds this much to the cost is kept about
 // one time in three, and one that takes a printed card's chance about one time in 150.
@@ -36,6 +36,9 @@ pub fn spare_printed(
   claim result.size == hands.size
   claim every hand in result { is_hand(hand, item_count, hands[0].size) }
 
+  // If every card needs every item, no move changes anything.
+  if shapes.all(shape => shape.size >= item_count) { return hands }
+
   var search = Search {
     market: Market(hands, item_count, printed),
     in_use: Set.of(hands),
@@ -43,20 +46,21 @@ pub fn spare_printed(
     overlap,
   }
 
-  var best = copy hands[printed..], least = search.damage.counts()
-  lines_per_try = i128(shapes.size) * hands.size
-  tries = Int(min(tries_per_hand * i128(hands.size - printed), max_lines_read / lines_per_try))
-  for done in 0..tries {
+  var best = copy hands[printed..]
+  var least = search.damage.counts()
+  var tries_left: Size = tries_per_gain
+  reads_per_try = (i128(shapes.size) + hands[0].size) * hands.size
+  for _ in 0..Int(max_reads / reads_per_try) {
     invariant have_same_sizes(search.market.hands, hands) and best.size == hands.size - printed
     invariant every hand in best { is_hand(hand, item_count, hands[0].size) }
 
-    // With the printed cards safe, it isn't worth long: in a crowded deck no new card can win.
-    (lost, hopeless) = least
-    if lost == 0 and (hopeless == 0 or done >= tries_per_hand) { break }
+    if least == (0, 0) or tries_left == 0 { break }
+    tries_left -= 1
     search.try_step(edit rng)
     if search.damage.counts() < least {
       best = copy search.market.hands[printed..]
       least = search.damage.counts()
+      tries_left = tries_per_gain
     }
   }
 

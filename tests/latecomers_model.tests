@@ -272,9 +272,7 @@ test "printed chances are kept even where that takes several moves at once" {
   check_printed_chances(each(4381, 8554, 249108103171))
 }
 
-test "in a small game, a single card can win if some layout lets it at no printed card's cost" (
-  seed: Int,
-) {
+fn check_own_chance(seed: Int) {
   var rng = random.new(seed)
   deck = random_crowded_deck(edit rng)
   larger = bingo.add_cards(deck, 1, edit rng, max_trades: 200) catch :uneven { return }
@@ -282,4 +280,14 @@ test "in a small game, a single card can win if some layout lets it at no printe
   for card in all_cards(items, items.size).filter(card => not deck.cards.has(card)) {
     expect count_chances(deck.cards + [card], deck) <= count_chances(larger.cards, deck)
   }
+}
+
+test "in a small game, a single card can win if some layout lets it at no printed card's cost" (
+  seed: Int,
+) {
+  check_own_chance(seed)
+}
+
+test "a single card gets its chance even where no printed card's was at stake" {
+  check_own_chance(-16736465949315422)
 }
