@@ -39,6 +39,16 @@ test "a number of cards that can't be dealt is refused" {
   expect deal_balls(23, classic(), 1) fails SetupError.too_few_items(24)
 }
 
+test "items are compared exactly, and one that's listed twice is refused" {
+  var rng = random.new(1)
+  grid = Grid(1, 2)
+  cards = deal<Text>(["cat", "Cat"], grid, grid.lines(), 2, edit rng).cards
+  expect cards.size == 2 and cards.has(["cat", "Cat"]) and cards.has(["Cat", "cat"])
+
+  repeating: List<Text> = ["cat", "Cat", "cat"]
+  expect deal(repeating, grid, grid.lines(), 2, edit rng) fails SetupError.repeated_item(2)
+}
+
 test "without a limit, 30 classic cards share as few balls as they can" {
   expect deal_balls(75, classic(), 30).overlap == 8
   expect deal_balls(75, classic(), 30, max_overlap: 7) fails DealError.overlap_impossible(8)
@@ -138,6 +148,15 @@ test "cards with the same items always tie for a full card" {
 
 test "a search that can't hold off the win for long enough says so" {
   expect plan_round(deal_balls(20, Grid(3, 3), 5), 20, 20) fails :not_found
+}
+
+test "a failure to plan says whether there may be an order" {
+  deck = Deck<Int>.of([0, 1, 2, 3], Grid(1, 2), Grid(1, 2).lines(), [[0, 1], [2, 3]])
+  expect plan_round(deck, 1, 1) fails problem
+    and "{problem}" == "no card can be the only winner by the latest turn"
+  expect plan_round(deck, 4, 4) fails problem
+    and "{problem}"
+      == "no order with one first winner in that stretch was found within max_attempts"
 }
 
 test "a failure's message gives the number that the user needs" {

@@ -220,6 +220,25 @@ test "twenty latecomers take no printed card's chance, even where few of them ca
   expect listed.filter(card => card < 30) == bingo.cards_that_cannot_win(deck)
 }
 
+test "a seed adds these very cards to a dealt deck" {
+  expect add(deal(20, Grid(3, 3), 30), 2).cards[30..]
+    == [[19, 18, 16, 6, 15, 7, 3, 4, 0], [15, 4, 11, 16, 17, 13, 1, 7, 8]]
+  expect add(deal(12, free_center(), 25, seed: 5), 1, seed: 5).cards[25..]
+    == [[5, 11, 10, 8, none, 1, 0, 4, 3]]
+}
+
+test "a seed adds this very card to a deck with no room in its limit" {
+  expect add(deal(30, Grid(4, 4), 30, max_overlap: 9), 1).cards[30..]
+    == [[1, 12, 6, 15, 0, 18, 27, 22, 13, 4, 9, 19, 29, 8, 28, 20]]
+}
+
+test "a seed adds these very cards to an uneven deck" {
+  expect add(with_new_items(max_overlap: none), 2).cards[30..] == [
+    [43, 30, 38, 34, 32, 36, 35, 1, 2, 41, 31, 45, 26, 39, 14, 33],
+    [43, 37, 30, 45, 0, 7, 44, 41, 33, 3, 42, 39, 35, 36, 31, 40],
+  ]
+}
+
 test "a latecomer's card is turned round so that a printed card keeps its chance" {
   grid = Grid(1, 2)
   deck = Deck.of([0, 1, 2], grid, [grid.pattern("first", [(0, 0)])], [[0, 1]])

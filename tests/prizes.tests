@@ -49,6 +49,17 @@ test "a claim fails for a prize or a card that doesn't exist, or a pattern of an
   expect check_prize_claim(deck, foreign, 0, 0, ["a"]) fails SetupError.pattern_of_other_grid(_)
 }
 
+test "a claim ignores its prize's stretch, and names a missing prize or card before bad patterns" {
+  deck = Deck<Int>.of([0, 1, 2, 3], strip(), strip().lines(), [[0, 1], [2, 3]])
+  backward = [prize([strip().full_card()], 9, 0)]
+  expect check_prize_claim(deck, backward, prize: 0, card: 0, [1, 0]) == strip().full_card()
+
+  bare = [prize([], 9, 0)]
+  expect check_prize_claim(deck, bare, prize: 0, card: 0, [1, 0]) fails SetupError.no_patterns
+  expect check_prize_claim(deck, bare, prize: 0, card: 2, [1, 0]) fails NoSuchCard { card: 2 }
+  expect check_prize_claim(deck, bare, prize: 1, card: 2, [1, 0]) fails NoSuchPrize { prize: 1 }
+}
+
 fn classic() -> Grid { Grid(5, 5, free: [(2, 2)]) }
 
 fn deal_balls(count: Size, grid: Grid, card_count: Int, seed: Int = 1) -> Deck<Int> {

@@ -51,3 +51,20 @@ test "cards that share nothing keep a limit of 0, and none below it" {
   expect Deck.of(letters, grid, grid.lines(), cards, max_overlap: 0).max_overlap == 0
   expect Deck.of(letters, grid, grid.lines(), cards, max_overlap: -1) fails CardError.over_limit(0)
 }
+
+fn pairs(cards: List<Card<Int>>, max_overlap: Int?) -> Deck<Int> {
+  Deck<Int>.of([0, 1, 2, 3], Grid(1, 2), Grid(1, 2).lines(), cards, max_overlap)
+}
+
+test "a repeated or a bad card is named before the cards' overlap" {
+  expect pairs([[0, 1], [0, 2]], max_overlap: 0) fails CardError.over_limit(1)
+  expect pairs([[0, 1], [0, 2], [0, 1]], max_overlap: 0) fails CardError.repeated_card(2)
+  expect pairs([[0, 1], [0, 2], [3, 3]], max_overlap: 0) fails CardError.bad_card(2)
+}
+
+test "decks of the same cards are equal only if they have the same limit" {
+  cards: List<Card<Int>> = [[0, 1], [2, 3]]
+  expect pairs(cards, none) != pairs(cards, 0) and pairs(cards, none) != pairs(cards, 1)
+  expect pairs(cards, 0) != pairs(cards, 1)
+  expect pairs(cards, 1) == pairs(cards, 1)
+}
