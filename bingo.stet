@@ -8,13 +8,15 @@ must only panic explicitly
 must terminate
 
 import random { Rng }
+import ./dealer/draft { checked_deck, grows_from, hands_of, shapes_of }
+import ./dealer/helping { adds_unlucky_cards, branch_off, give_chances }
+import ./dealer/limits { forced_overlap, is_most_cards, most_cards }
 import ./game/balance { has_even_use, is_balanced }
 import ./game/card as game_card { completed_pattern, completes, has_won }
 import ./game/deck as game_deck
 import ./game/grid as game_grid
-import ./game/layouts { layouts_run_out, make_at_most }
 import ./game/lone_win { can_win_alone, first_winner_can_win_alone }
-import ./game/overlap { is_drawn_from, is_numbering, numbering, overlap }
+import ./game/overlap { overlap }
 import ./game/prize as game_prize { has_good_stretch, is_good_prize }
 import ./game/prize_round as game_prize_round {
   are_finishing_turns, gives_prizes, is_out_of_reach, play_prizes,
@@ -22,21 +24,18 @@ import ./game/prize_round as game_prize_round {
 import ./game/round as game_round {
   calls_each_item_once, has_one_first_winner, has_true_finishing_turns,
 }
-import ./game/sharing { fills_every_square, floor_is_forced, must_share }
-import ./search/arranging { Shape, arrange, is_shape }
+import ./game/sharing { must_share }
 import ./search/calling { Stretch, find_calls }
 import ./search/chances { cards_without_chance }
+import ./search/hands { even_hands }
 import ./search/lines { lines_of, winner_has_usable_line }
 import ./search/more_hands { more_hands }
 import ./search/one_hand { find_hand }
-import ./search/opening { are_openings }
 import ./search/prize_calls { find_prize_calls }
 import ./search/prize_limits { openings_of }
-import ./search/sets { is_hand }
 import ./search/sparing { spare_printed }
-import ./search/trading { lower_overlap, overlap_floor }
+import ./search/trading { lower_overlap }
 import ./search/uneven { put_overlap_first }
-import ./search/hands { Hand, count_possible_hands, even_hands, numbers }
 
 pub type Grid = game_grid.Grid
 pub type Place = game_grid.Place
@@ -126,22 +125,14 @@ pub fn deal<Item: Key + Copy + Owned>(
   }
 
   empty = game_deck.empty_deck(items, grid, patterns)
-  hand_size = grid.items_per_card()
-  proof layouts_run_out(items, grid)
   if card_count < 1 { fail DealError.no_cards }
-  most = most_cards(items.size, hand_size)
+  most = most_cards(empty)
   if card_count > most { fail DealError.too_many_cards(most) }
-  floor = overlap_floor(items.size, hand_size, card_count)
+  floor = forced_overlap(empty, card_count)
   goal = max_overlap else floor
-  if goal < floor {
-    prove if card_count > 1 { must_share(items, grid, card_count, floor) } by {
-      floor_is_forced(items, grid, card_count, floor, hand_size * card_count / items.size)
-    }
+  if goal < floor { fail DealError.overlap_impossible(floor) }
 
-    fail DealError.overlap_impossible(floor)
-  }
-
-  var hands = even_hands(items.size, hand_size, card_count, edit rng)
+  var hands = even_hands(items.size, grid.items_per_card(), card_count, edit rng)
   hands = lower_overlap(hands, items.size, goal, max_trades, edit rng)
   deck = checked_deck(empty, hands, card_count)
   if max_overlap is some(limit) and deck.overlap > limit {
@@ -225,23 +216,13 @@ pub fn add_cards<Item: Key + Copy + Owned>(
   if count < 1 { fail :no_cards }
   item_count = deck.items.size
   hand_size = deck.grid.items_per_card()
-  proof layouts_run_out(deck.items, deck.grid)
-  room = most_cards(item_count, hand_size) - deck.cards.size
+  room = most_cards(deck) - deck.cards.size
   if count > room { fail :too_many_cards(room) }
 
   card_count = deck.cards.size + count
-  floor = overlap_floor(item_count, hand_size, card_count)
+  floor = forced_overlap(deck, card_count)
   goal = deck.max_overlap else floor
-  if goal < floor {
-    proof floor_is_forced(
-      deck.items,
-      deck.grid,
-      card_count,
-      floor,
-      hand_size * card_count / item_count,
-    )
-    fail :overlap_impossible(floor)
-  }
+  if goal < floor { fail :overlap_impossible(floor) }
 
   var hands = hands_of(deck)
   must_be_even = is_balanced(deck)
@@ -285,155 +266,6 @@ pub fn add_cards<Item: Key + Copy + Owned>(
   }
 
   game_deck.with_limit(give_chances(larger, deck, hands, rng), deck.max_overlap)
-}
-
-// Says whether a new card can't win alone, or a printed one no longer can.
-fn adds_unlucky_cards<Item: Key + Copy + Owned>(larger: Deck<Item>, printed: Deck<Item>) -> Bool {
-  unlucky = cards_that_cannot_win(larger).size
-  unlucky > 0 and unlucky > cards_that_cannot_win(printed).size
-}
-
-// The caller's generator is left as it is, so what a seed deals next doesn't depend on who can win.
-fn branch_off(rng: Rng) -> Rng {
-  var spare_rng = copy rng
-  random.new(spare_rng.next())
-}
-
-// It's the same game, and each printed card is as it was, under its number.
-spec fn grows_from<Item: Key + Copy + Owned>(deck: Deck<Item>, printed: Deck<Item>) -> Bool {
-  deck.items == printed.items
-    and deck.grid == printed.grid
-    and deck.patterns == printed.patterns
-    and deck.cards.size >= printed.cards.size
-    and deck.cards[..printed.cards.size] == printed.cards
-}
-
-// Returns the printed cards, and a card for each of the hands that come after theirs.
-fn checked_deck<Item: Key + Copy + Owned>(
-  printed: Deck<Item>,
-  hands: [Hand],
-  card_count: Int,
-) -> Deck<Item> {
-  proved require printed.cards.size <= card_count and are_hands_for(hands, printed)
-  claim grows_from(result, printed) and hands.size == card_count and result.cards.size == card_count
-  claim if has_even_use(printed.cards, printed.items) { has_even_use(result.cards, result.items) }
-
-  if hands.size != card_count { panic("the dealer miscounted") }
-  added = hands[printed.cards.size..].map(hand => lay_out(hand, printed.items, printed.grid))
-  deck = Deck.of(printed.items, printed.grid, printed.patterns, printed.cards + added) catch e {
-    panic("the dealer broke a rule: {e}")
-  }
-
-  if not is_balanced(deck) and is_balanced(printed) { panic("the deal is uneven") }
-  deck
-}
-
-spec fn are_hands_for<Item: Key + Copy + Owned>(hands: [Hand], deck: Deck<Item>) -> Bool {
-  every hand in hands {
-    is_hand(hand, deck.items.size, deck.grid.is_free.count_of(false))
-  }
-}
-
-// Returns the deck with items moved within the cards that aren't printed, if that lets more cards
-// win alone.
-fn give_chances<Item: Key + Copy + Owned>(
-  take deck: Deck<Item>,
-  printed: Deck<Item>,
-  hands: [Hand],
-  rng: Rng,
-) -> Deck<Item> {
-  spec before = old deck
-
-  proved require hands.size == deck.cards.size and are_hands_for(hands, deck)
-  proved require grows_from(deck, printed) and printed.cards.size < deck.cards.size
-  claim grows_from(result, printed)
-
-  // It costs no card, no overlap and no evenness, and it can't fail.
-  claim result.cards.size == before.cards.size and result.overlap == before.overlap
-  claim if has_even_use(printed.cards, printed.items) and has_even_use(before.cards, before.items) {
-    has_even_use(result.cards, result.items)
-  }
-
-  // Cards that can all win alone are left as they are.
-  claim if every card in 0..before.cards.size { can_win_alone(before, card) } {
-    result.cards == before.cards
-  }
-
-  waiting = cards_that_cannot_win(deck)
-  if waiting.is_empty() { return deck }
-  prove not can_win_alone(deck, waiting[0])
-
-  var own_rng = branch_off(rng)
-  arranged = arrange(
-    hands,
-    printed.cards.size,
-    deck.items.size,
-    shapes_of(deck),
-    waiting,
-    edit own_rng,
-  ) else return deck
-  helped = checked_deck(printed, arranged, deck.cards.size)
-  if helped.overlap != deck.overlap { panic("moving squares changed the overlap") }
-  helped
-}
-
-fn shapes_of<Item: Key + Copy + Owned>(deck: Deck<Item>) -> List<Shape> {
-  claim result.size > 0
-  claim every shape in result { is_shape(shape, deck.grid.is_free.count_of(false)) }
-
-  positions = numbers(deck.grid.items_per_card())
-  card = lay_out(positions, positions, deck.grid)
-  deck.patterns.map(pattern => pattern.squares.filter_map(square => card[square]))
-}
-
-spec fn is_most_cards<Item: Key + Copy + Owned>(most: Int, items: [Item], grid: Grid) -> Bool {
-  make_at_most(items, grid, most) or (most + 1) * grid.is_free.count_of(false) > 1 << 56
-}
-
-fn most_cards(item_count: Size, hand_size: Size) -> Int {
-  require hand_size >= 1
-
-  // All the cards' items together have to be few enough to count as a size.
-  var most = (1 << 56) / hand_size
-  if count_possible_hands(item_count, hand_size) is some(possible) { most = min(most, possible) }
-  most
-}
-
-fn hands_of<Item: Key + Copy + Owned>(deck: Deck<Item>) -> List<Hand> {
-  claim result.size == deck.cards.size and are_hands_for(result, deck)
-
-  number_of = numbering(deck.items)
-  deck.cards.map(card => hand_of(card, deck, number_of))
-}
-
-fn hand_of<Item: Key + Copy + Owned>(
-  card: [Item?],
-  deck: Deck<Item>,
-  number_of: Map<Item, Size>,
-) -> Hand {
-  proved require game_deck.is_card_of(card, deck.items, deck.grid)
-    and is_numbering(number_of, deck.items)
-  claim is_hand(result, deck.items.size, deck.grid.is_free.count_of(false))
-
-  proof fills_every_square(card, deck.grid.is_free)
-  card.filter_map(square => square).map(item => number_of[item])
-}
-
-fn lay_out<Item: Key + Copy + Owned>(hand: Hand, items: [Item], grid: Grid) -> Card<Item> {
-  proved require is_hand(hand, items.size, grid.is_free.count_of(false))
-  claim game_deck.fills(result, grid) and is_drawn_from(result, items)
-
-  var card = Card<Item>(), placed = 0
-  for is_free in grid.is_free {
-    if is_free {
-      card.push(none)
-    } else {
-      card.push(items[hand[placed]])
-      placed += 1
-    }
-  }
-
-  card
 }
 
 // Returns, in rising order, the cards that no calling order makes the only first winner.
