@@ -1,6 +1,7 @@
 // Deals bingo-style cards over any items, and plans calling orders that have one first winner.
 //
-// The code in search/ proposes cards and calls, and they're checked here before anyone gets them.
+// These are the public calls and their failures. The code in search/ proposes cards and calls, and
+// they're checked against the rules in game/ before anyone gets them.
 
 pub module
 
@@ -8,10 +9,11 @@ must only panic explicitly
 must terminate
 
 import random { Rng }
-import ./dealer/draft { checked_deck, grows_from, hands_of, shapes_of }
-import ./dealer/helping { adds_unlucky_cards, branch_off, give_chances }
+import ./dealer/adding { choose_added_hands }
+import ./dealer/draft { Draft, grows_from }
+import ./dealer/helping { give_chances, protect_printed }
 import ./dealer/limits { forced_overlap, is_most_cards, most_cards }
-import ./game/balance { has_even_use, is_balanced }
+import ./game/balance { has_even_use }
 import ./game/card as game_card { completed_pattern, completes, has_won }
 import ./game/deck as game_deck
 import ./game/grid as game_grid
@@ -29,13 +31,9 @@ import ./search/calling { Stretch, find_calls }
 import ./search/chances { cards_without_chance }
 import ./search/hands { even_hands }
 import ./search/lines { lines_of, winner_has_usable_line }
-import ./search/more_hands { more_hands }
-import ./search/one_hand { find_hand }
 import ./search/prize_calls { find_prize_calls }
 import ./search/prize_limits { openings_of }
-import ./search/sparing { spare_printed }
 import ./search/trading { lower_overlap }
-import ./search/uneven { put_overlap_first }
 
 pub type Grid = game_grid.Grid
 pub type Place = game_grid.Place
@@ -134,12 +132,12 @@ pub fn deal<Item: Key + Copy + Owned>(
 
   var hands = even_hands(items.size, grid.items_per_card(), card_count, edit rng)
   hands = lower_overlap(hands, items.size, goal, max_trades, edit rng)
-  deck = checked_deck(empty, hands, card_count)
-  if max_overlap is some(limit) and deck.overlap > limit {
-    fail DealError.overlap_not_reached(deck.overlap)
+  draft = Draft(empty, hands, card_count)
+  if max_overlap is some(limit) and draft.deck.overlap > limit {
+    fail DealError.overlap_not_reached(draft.deck.overlap)
   }
 
-  game_deck.with_limit(give_chances(deck, empty, hands, rng), max_overlap)
+  game_deck.with_limit(give_chances(draft, empty, rng), max_overlap)
 }
 
 pub type AddError =
@@ -166,10 +164,12 @@ pub AddError is Shown {
 // Returns a larger deck, which has this one's cards as they are, and then `count` new ones. It
 // keeps the deck's overlap limit, if it has one, and it uses the items evenly if the deck does.
 //
-// The new cards favor the least used items, though in an uneven deck only as far as its limit, or
-// else its overlap, allows. As in `deal`, the search lowers their overlap. It then changes them,
-// at no cost in that or in even use, so that the printed cards keep their chances to win alone, and
-// after that so that the new ones have theirs.
+// Its aims rank in this order, and none is met at the cost of an earlier one:
+// 1. An even deck stays even, and the deck's limit is kept, or else adding fails.
+// 2. The new cards' overlap is low, as in `deal`. In an uneven deck, they then favor the least used
+//    items, as far as its limit, or else its overlap, allows.
+// 3. The printed cards keep their chances to win alone.
+// 4. The new cards have theirs.
 pub fn add_cards<Item: Key + Copy + Owned>(
   deck: Deck<Item>,
   count: Int,
@@ -213,59 +213,24 @@ pub fn add_cards<Item: Key + Copy + Owned>(
     }
   }
 
+  // What no cards could do is refused without a search.
   if count < 1 { fail :no_cards }
-  item_count = deck.items.size
-  hand_size = deck.grid.items_per_card()
   room = most_cards(deck) - deck.cards.size
   if count > room { fail :too_many_cards(room) }
-
   card_count = deck.cards.size + count
   floor = forced_overlap(deck, card_count)
-  goal = deck.max_overlap else floor
-  if goal < floor { fail :overlap_impossible(floor) }
+  if deck.max_overlap is some(limit) and limit < floor { fail :overlap_impossible(floor) }
 
-  var hands = hands_of(deck)
-  must_be_even = is_balanced(deck)
-  hands += more_hands(hands, item_count, hand_size, count, must_be_even, max_trades, edit rng)
-    else fail :uneven
-  hands = lower_overlap(hands, item_count, goal, max_trades, edit rng, printed: deck.cards.size)
-  if not must_be_even {
-    allowed = deck.max_overlap else max(deck.overlap, floor)
-    hands = put_overlap_first(hands, deck.cards.size, item_count, allowed, max_trades, edit rng)
+  // The new cards' items are chosen for even use and low overlap.
+  hands = choose_added_hands(deck, count, floor, max_trades, edit rng) else fail :uneven
+  draft = Draft(deck, hands, card_count)
+  if deck.max_overlap is some(limit) and draft.deck.overlap > limit {
+    fail :overlap_not_reached(draft.deck.overlap)
   }
 
-  var larger = checked_deck(deck, hands, card_count)
-
-  // A single card has few enough choices to try them all before it's refused.
-  if count == 1 and deck.max_overlap is some(limit) and larger.overlap > limit {
-    printed = hands_of(deck)
-    if find_hand(printed, item_count, hand_size, Size(limit), must_be_even, max_trades, edit rng)
-        is some(hand) {
-      hands = printed + [hand]
-      larger = checked_deck(deck, hands, card_count)
-    }
-  }
-
-  if deck.max_overlap is some(limit) and larger.overlap > limit {
-    fail :overlap_not_reached(larger.overlap)
-  }
-
-  if adds_unlucky_cards(larger, deck) {
-    var own_rng = branch_off(rng)
-    hands = spare_printed(
-      hands,
-      deck.cards.size,
-      item_count,
-      shapes_of(deck),
-      larger.overlap,
-      edit own_rng,
-    )
-    sparing = checked_deck(deck, hands, card_count)
-    if sparing.overlap > larger.overlap { panic("sparing the printed cards raised the overlap") }
-    larger = sparing
-  }
-
-  game_deck.with_limit(give_chances(larger, deck, hands, rng), deck.max_overlap)
+  // Chances come last, and can't make it fail.
+  protected = protect_printed(draft, deck, rng)
+  game_deck.with_limit(give_chances(protected, deck, rng), deck.max_overlap)
 }
 
 // Returns, in rising order, the cards that no calling order makes the only first winner.

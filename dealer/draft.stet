@@ -12,24 +12,19 @@ import ../search/arranging { Shape, is_shape }
 import ../search/hands { Hand, numbers }
 import ../search/sets { is_hand }
 
-// It's the same game, and each printed card is as it was, under its number.
-pub spec fn grows_from<Item: Key + Copy + Owned>(deck: Deck<Item>, printed: Deck<Item>) -> Bool {
-  deck.items == printed.items
-    and deck.grid == printed.grid
-    and deck.patterns == printed.patterns
-    and deck.cards.size >= printed.cards.size
-    and deck.cards[..printed.cards.size] == printed.cards
+// A deck that has passed the checks, with the hands that a search can go on changing. Other modules
+// can only get one from `Draft.new`, so they can't change one without the other.
+pub type Draft<Item: Key + Copy + Owned> {
+  pub readonly deck: Deck<Item>,
+  pub readonly hands: List<Hand>,
 }
+  claim @hands.size == @deck.cards.size and are_hands_for(@hands, @deck)
 
-// Returns the printed cards, and a card for each of the hands that come after theirs.
-pub fn checked_deck<Item: Key + Copy + Owned>(
-  printed: Deck<Item>,
-  hands: [Hand],
-  card_count: Int,
-) -> Deck<Item> {
+// The deck has the printed cards, and a card for each of the hands that come after theirs.
+pub fn Draft.new(printed: Deck<Item>, take hands: List<Hand>, card_count: Int) -> Draft<Item> {
   proved require printed.cards.size <= card_count and are_hands_for(hands, printed)
-  claim grows_from(result, printed) and hands.size == card_count and result.cards.size == card_count
-  claim if has_even_use(printed.cards, printed.items) { has_even_use(result.cards, result.items) }
+  claim grows_from(result.deck, printed) and result.deck.cards.size == card_count
+  claim keeps_even_use(result.deck, printed)
 
   if hands.size != card_count { panic("the dealer miscounted") }
   added = hands[printed.cards.size..].map(hand => lay_out(hand, printed.items, printed.grid))
@@ -38,15 +33,10 @@ pub fn checked_deck<Item: Key + Copy + Owned>(
   }
 
   if not is_balanced(deck) and is_balanced(printed) { panic("the deal is uneven") }
-  deck
+  Draft { deck, hands }
 }
 
-pub spec fn are_hands_for<Item: Key + Copy + Owned>(hands: [Hand], deck: Deck<Item>) -> Bool {
-  every hand in hands {
-    is_hand(hand, deck.items.size, deck.grid.is_free.count_of(false))
-  }
-}
-
+// Returns, for each pattern, the positions in a hand that it needs.
 pub fn shapes_of<Item: Key + Copy + Owned>(deck: Deck<Item>) -> List<Shape> {
   claim result.size > 0
   claim every shape in result { is_shape(shape, deck.grid.is_free.count_of(false)) }
@@ -90,4 +80,26 @@ fn lay_out<Item: Key + Copy + Owned>(hand: Hand, items: [Item], grid: Grid) -> C
   }
 
   card
+}
+
+// It's the same game, and each printed card is as it was, under its number.
+pub spec fn grows_from<Item: Key + Copy + Owned>(deck: Deck<Item>, printed: Deck<Item>) -> Bool {
+  deck.items == printed.items
+    and deck.grid == printed.grid
+    and deck.patterns == printed.patterns
+    and deck.cards.size >= printed.cards.size
+    and deck.cards[..printed.cards.size] == printed.cards
+}
+
+pub spec fn keeps_even_use<Item: Key + Copy + Owned>(
+  deck: Deck<Item>,
+  printed: Deck<Item>,
+) -> Bool {
+  not has_even_use(printed.cards, printed.items) or has_even_use(deck.cards, deck.items)
+}
+
+pub spec fn are_hands_for<Item: Key + Copy + Owned>(hands: [Hand], deck: Deck<Item>) -> Bool {
+  every hand in hands {
+    is_hand(hand, deck.items.size, deck.grid.is_free.count_of(false))
+  }
 }

@@ -64,6 +64,12 @@ pub fn find_hand(
   none
 }
 
+// Returns the most items that a hand shares with any of the others.
+pub fn most_shared(hand: Hand, others: [Hand]) -> Size {
+  held = Set.of(hand)
+  others.map(other => Size(other.count(item => held.has(item)))).max() else 0
+}
+
 // The first `next` items of the pool are each taken or passed over. For each printed hand, `shared`
 // counts its items that were taken, and `passed` those that weren't.
 type Branch { next: Size, taken: List<Size>, shared: List<Size>, passed: List<Size> }
