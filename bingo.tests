@@ -1,42 +1,39 @@
 import random
+import ./tests/games { balls, classic, dealt, strips }
 
-fn balls(count: Size) -> List<Int> { List.filled_by(count, at => at + 1) }
-
-fn deal_balls(
+// A tenth of the default effort is enough for these games.
+fn quick_deal(
   ball_count: Size,
   grid: Grid,
   card_count: Int,
   seed: Int = 1,
   max_overlap: Int? = none,
 ) -> Deck<Int> {
-  var rng = random.new(seed)
-  deal(balls(ball_count), grid, grid.lines(), card_count, edit rng, max_overlap, max_trades: 2000)
+  dealt(balls(ball_count), grid, card_count, seed, max_overlap, max_trades: 2000)
 }
 
-fn classic() -> Grid { Grid(5, 5, free: [(2, 2)]) }
-
 test "30 classic cards have each ball 9 or 10 times, and a free center" {
-  cards = deal_balls(75, classic(), 30).cards
+  cards = quick_deal(75, classic(), 30).cards
   expect cards.size == 30 and cards.all(card => card[12] is none)
   for ball in 1..=75 { expect 9 <= cards.count(card => card.has(ball)) <= 10 }
 }
 
 test "a seed deals the same cards again, and another deals others" {
-  cards = deal_balls(75, classic(), 5, seed: 7).cards
-  expect cards == deal_balls(75, classic(), 5, seed: 7).cards
-  expect cards != deal_balls(75, classic(), 5, seed: 8).cards
+  cards = quick_deal(75, classic(), 5, seed: 7).cards
+  expect cards == quick_deal(75, classic(), 5, seed: 7).cards
+  expect cards != quick_deal(75, classic(), 5, seed: 8).cards
 }
 
 test "with just enough items for one card, the cards differ in their layout" {
-  expect Set.of(deal_balls(24, classic(), 30).cards).size == 30
-  expect Set.of(deal_balls(4, Grid(2, 2), 24).cards).size == 24
+  expect Set.of(quick_deal(24, classic(), 30).cards).size == 30
+  expect Set.of(quick_deal(4, Grid(2, 2), 24).cards).size == 24
 }
 
 test "a number of cards that can't be dealt is refused" {
-  expect deal_balls(4, Grid(2, 2), 25) fails DealError.too_many_cards(24)
-  expect deal_balls(75, classic(), Int.max_value()) fails DealError.too_many_cards(_)
-  expect deal_balls(75, classic(), each(0, -1)) fails DealError.no_cards
-  expect deal_balls(23, classic(), 1) fails SetupError.too_few_items(24)
+  expect quick_deal(4, Grid(2, 2), 25) fails DealError.too_many_cards(24)
+  expect quick_deal(75, classic(), Int.max_value()) fails DealError.too_many_cards(_)
+  expect quick_deal(75, classic(), each(0, -1)) fails DealError.no_cards
+  expect quick_deal(23, classic(), 1) fails SetupError.too_few_items(24)
 }
 
 test "items are compared exactly, and one that's listed twice is refused" {
@@ -50,13 +47,13 @@ test "items are compared exactly, and one that's listed twice is refused" {
 }
 
 test "without a limit, 30 classic cards share as few balls as they can" {
-  expect deal_balls(75, classic(), 30).overlap == 8
-  expect deal_balls(75, classic(), 30, max_overlap: 7) fails DealError.overlap_impossible(8)
+  expect quick_deal(75, classic(), 30).overlap == 8
+  expect quick_deal(75, classic(), 30, max_overlap: 7) fails DealError.overlap_impossible(8)
 }
 
 test "an overlap limit is kept" {
   limit = each(8, 10, 24, Int.max_value())
-  cards = deal_balls(75, classic(), 30, max_overlap: limit).cards
+  cards = quick_deal(75, classic(), 30, max_overlap: limit).cards
   for at, card in cards {
     for other in cards[..at] {
       expect card.count(square => square is not none and other.has(square)) <= limit
@@ -65,30 +62,30 @@ test "an overlap limit is kept" {
 }
 
 test "a deal stops lowering the overlap once it meets the limit" {
-  expect deal_balls(75, classic(), 30, max_overlap: 10).overlap == 10
+  expect quick_deal(75, classic(), 30, max_overlap: 10).overlap == 10
 }
 
 test "a deck remembers the limit that it was dealt with, and one of my own that's given none has none" {
-  deck = deal_balls(75, classic(), 30, max_overlap: 20)
+  deck = quick_deal(75, classic(), 30, max_overlap: 20)
   expect deck.max_overlap == 20 and deck.overlap < 20
-  expect deal_balls(75, classic(), 30).max_overlap is none
+  expect quick_deal(75, classic(), 30).max_overlap is none
   expect Deck.of(deck.items, deck.grid, deck.patterns, deck.cards).max_overlap is none
 }
 
 test "cards share nothing if there are items enough" {
-  expect deal_balls(72, classic(), 3, max_overlap: 0).overlap == 0
-  expect deal_balls(71, classic(), 3, max_overlap: 0) fails DealError.overlap_impossible(1)
-  expect deal_balls(72, classic(), 1, max_overlap: -1) fails DealError.overlap_impossible(0)
+  expect quick_deal(72, classic(), 3, max_overlap: 0).overlap == 0
+  expect quick_deal(71, classic(), 3, max_overlap: 0) fails DealError.overlap_impossible(1)
+  expect quick_deal(72, classic(), 1, max_overlap: -1) fails DealError.overlap_impossible(0)
 }
 
 // From most deals of this size, the best trade only leads to one that the next best undoes.
 test "a few cards meet a tight limit" {
-  expect deal_balls(10, Grid(2, 3), 4, seed: each(1..=5), max_overlap: 3).overlap == 3
+  expect quick_deal(10, Grid(2, 3), 4, seed: each(1..=5), max_overlap: 3).overlap == 3
 }
 
 // Eleven items make only 17 triples that share at most one, though the floor doesn't show it.
 test "a search that can't meet the limit says how near it came" {
-  expect deal_balls(11, Grid(1, 3), 18, max_overlap: 1) fails DealError.overlap_not_reached(2)
+  expect quick_deal(11, Grid(1, 3), 18, max_overlap: 1) fails DealError.overlap_not_reached(2)
 }
 
 fn plan_round(deck: Deck<Int>, earliest: Int, latest: Int, seed: Int = 1) -> Round<Int> {
@@ -107,7 +104,7 @@ fn winners(deck: Deck<Int>, called: [Int]) -> List<Int> {
 }
 
 test "the one first winner comes on the very turn that's asked for" {
-  deck = deal_balls(75, classic(), 30)
+  deck = quick_deal(75, classic(), 30)
   turn = each(4, 5, 20, 35, 43)
   round = plan_round(deck, turn, turn)
   expect round.winning_turn == turn and round.finishing_turns[round.winner] == turn
@@ -117,7 +114,7 @@ test "the one first winner comes on the very turn that's asked for" {
 }
 
 test "in a roomy deck, the cards win about equally often, on any turn of the stretch" {
-  deck = deal_balls(20, Grid(3, 3), 5)
+  deck = quick_deal(20, Grid(3, 3), 5)
   var rng = random.new(1), wins = [0; 5], turns = Set<Int>()
   for _ in 0..500 {
     round = plan(deck, 5, 8, edit rng)
@@ -130,14 +127,14 @@ test "in a roomy deck, the cards win about equally often, on any turn of the str
 }
 
 test "a stretch has to hold a turn of the game, but may run past its end" {
-  deck = deal_balls(20, Grid(3, 3), 5)
+  deck = quick_deal(20, Grid(3, 3), 5)
   (earliest, latest) = each((0, 5), (6, 5), (21, 30), (Int.min_value(), Int.max_value()))
   expect plan_round(deck, earliest, latest) fails :bad_stretch
   expect plan_round(deck, 5, Int.max_value()).winning_turn >= 5
 }
 
 test "nobody can win before the shortest pattern is called" {
-  expect plan_round(deal_balls(75, classic(), 30), 1, 3) fails :impossible
+  expect plan_round(quick_deal(75, classic(), 30), 1, 3) fails :impossible
 }
 
 test "cards with the same items always tie for a full card" {
@@ -147,11 +144,11 @@ test "cards with the same items always tie for a full card" {
 }
 
 test "a search that can't hold off the win for long enough says so" {
-  expect plan_round(deal_balls(20, Grid(3, 3), 5), 20, 20) fails :not_found
+  expect plan_round(quick_deal(20, Grid(3, 3), 5), 20, 20) fails :not_found
 }
 
 test "a failure to plan says whether there may be an order" {
-  deck = Deck<Int>.of([0, 1, 2, 3], Grid(1, 2), Grid(1, 2).lines(), [[0, 1], [2, 3]])
+  deck = strips(4, 2, [[0, 1], [2, 3]])
   expect plan_round(deck, 1, 1) fails problem
     and "{problem}" == "no card can be the only winner by the latest turn"
   expect plan_round(deck, 4, 4) fails problem

@@ -2,11 +2,7 @@
 
 import bingo { Card, Deck, Grid, Round }
 import random
-
-fn strips(item_count: Size, cards: List<List<Int?>>) -> Deck<Int> {
-  grid = Grid(1, cards[0].size)
-  Deck.of(List<Int>.filled_by(item_count, item => item), grid, grid.lines(), cards)
-}
+import ./games { free_center, numbers, strips }
 
 fn plan_many(deck: Deck<Int>, earliest: Int, latest: Int, count: Size) -> List<Round<Int>> {
   var rng = random.new(1), rounds = List<Round<Int>>()
@@ -26,30 +22,30 @@ fn expect_equal_shares<T: Key + Copy + Owned>(outcomes: [T], kinds: Size) {
 
 // Two of the card's items come in the first four calls, and the third wins.
 test "the winner's items are scattered through the calls before the win" {
-  rounds = plan_many(strips(8, [[0, 1, 2]]), 5, 5, 2400)
+  rounds = plan_many(strips(8, 3, [[0, 1, 2]]), 5, 5, 2400)
   expect_equal_shares(rounds.map(round => round.calls[..4].map(item => item <= 2)), kinds: 6)
 }
 
 test "the winner's items come in any order, and the items that are left do too" {
-  rounds = plan_many(strips(6, [[0, 1, 2]]), 3, 3, 2400)
+  rounds = plan_many(strips(6, 3, [[0, 1, 2]]), 3, 3, 2400)
   expect_equal_shares(rounds.map(round => copy round.calls[..3]), kinds: 6)
   expect_equal_shares(rounds.map(round => copy round.calls[3..]), kinds: 6)
 }
 
 test "any of the spare items may come before the win" {
-  rounds = plan_many(strips(6, [[0, 1]]), 4, 4, 2400)
+  rounds = plan_many(strips(6, 2, [[0, 1]]), 4, 4, 2400)
   expect_equal_shares(rounds.map(round => round.calls[4..].sorted()), kinds: 6)
 }
 
 test "with nothing in the way, each turn of the stretch is as likely to win" {
-  rounds = plan_many(strips(8, [[0, 1, 2]]), 4, 7, 1600)
+  rounds = plan_many(strips(8, 3, [[0, 1, 2]]), 4, 7, 1600)
   expect_equal_shares(rounds.map(round => round.winning_turn), kinds: 4)
 }
 
 // Returns cards that are left to chance, as a user's own might be. `deal` would rearrange them.
 fn random_deck(item_count: Size, grid: Grid, card_count: Int, seed: Int) -> Deck<Int> {
   var rng = random.new(seed), cards = Set<Card<Int>>()
-  items = List<Int>.filled_by(item_count, item => item)
+  items = numbers(item_count)
   while cards.size < card_count {
     var hand = rng.sample(items, grid.items_per_card())
     _ = cards.add(grid.is_free.map(is_free => if is_free { none } else { hand.pop() }))
@@ -59,7 +55,7 @@ fn random_deck(item_count: Size, grid: Grid, card_count: Int, seed: Int) -> Deck
 }
 
 fn crowded_deck(item_count: Size, card_count: Int, seed: Int) -> Deck<Int> {
-  random_deck(item_count, Grid(3, 3, free: [(1, 1)]), card_count, seed)
+  random_deck(item_count, free_center(), card_count, seed)
 }
 
 // Counts, for each card, the patterns whose items would win for it and for no other card.

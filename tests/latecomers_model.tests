@@ -2,22 +2,13 @@
 
 import bingo { AddError, Card, DealError, Deck, Grid, Pattern }
 import random { Rng }
-
-fn strips(item_count: Size, card_size: Size, cards: List<Card<Int>>) -> Deck<Int> {
-  grid = Grid(1, card_size)
-  Deck.of(List<Int>.filled_by(item_count, item => item), grid, grid.lines(), cards)
-}
+import ./games { gap, strips }
 
 fn all_cards(items: [Int], size: Int) -> List<Card<Int>> {
   if size == 0 { return [[]] }
   items.flat_map(first => {
     all_cards(items.filter(item => item != first), size - 1).map(rest => [some(first)] + rest)
   })
-}
-
-fn gap(cards: [Card<Int>], items: [Int]) -> Int {
-  uses = items.map(item => cards.count(card => card.has(item))).sorted()
-  uses[uses.size - 1] - uses[0]
 }
 
 fn most_shared(card: Card<Int>, others: [Card<Int>]) -> Int {

@@ -2,6 +2,7 @@
 
 import bingo { Grid }
 import random
+import ./games { numbers }
 
 // A deal in the making. It's built an item at a time, by choosing the cards that get the item. A
 // group of cards is a number with a bit for each of them.
@@ -60,7 +61,7 @@ test "a few cards share as few items as any even deal does" {
   card_count = each(2..=5)
   least = least_overlap(item_count, card_size, card_count)
 
-  items = List<Int>.filled_by(item_count, item => item)
+  items = numbers(item_count)
   grid = Grid(1, card_size)
   for seed in 1..=3 {
     var rng = random.new(seed)

@@ -5,6 +5,7 @@ import bingo {
   plan_prizes,
 }
 import random
+import ./games { balls, cards_of, classic, dealt, strips }
 
 fn prize(patterns: [Pattern], earliest: Int, latest: Int) -> Prize {
   Prize { patterns, earliest, latest }
@@ -14,9 +15,8 @@ fn strip() -> Grid { Grid(1, 2) }
 
 fn first_square() -> Pattern { strip().pattern("first square", [(0, 0)]) }
 
-fn strips(spellings: [Str]) -> Deck<Text> {
-  cards = spellings.map(spelling => spelling.words().map(word => some(Text(word))))
-  Deck<Text>.of(["a", "b", "c", "d"], strip(), strip().lines(), cards)
+fn letter_pairs(spellings: [Str]) -> Deck<Text> {
+  Deck<Text>.of(["a", "b", "c", "d"], strip(), strip().lines(), cards_of(spellings))
 }
 
 fn square_then_card(latest: Int) -> List<Prize> {
@@ -24,7 +24,7 @@ fn square_then_card(latest: Int) -> List<Prize> {
 }
 
 test "a claim is judged by its prize's patterns" {
-  deck = strips(["a b", "c d"])
+  deck = letter_pairs(["a b", "c d"])
   prizes = square_then_card(latest: 2)
   expect check_prize_claim(deck, prizes, prize: 1, card: 0, ["a", "b"]) == strip().full_card()
   expect check_prize_claim(deck, prizes, prize: 1, card: 1, ["a", "b"]) is none
@@ -34,12 +34,12 @@ test "a claim is judged by its prize's patterns" {
 
 test "a claim gets the first of the prize's patterns that's complete" {
   prizes = [prize([strip().full_card(), first_square()], 1, 4)]
-  expect check_prize_claim(strips(["a b"]), prizes, 0, 0, ["a", "b"]) == strip().full_card()
-  expect check_prize_claim(strips(["a b"]), prizes, 0, 0, ["a", "c"]) == first_square()
+  expect check_prize_claim(letter_pairs(["a b"]), prizes, 0, 0, ["a", "b"]) == strip().full_card()
+  expect check_prize_claim(letter_pairs(["a b"]), prizes, 0, 0, ["a", "c"]) == first_square()
 }
 
 test "a claim fails for a prize or a card that doesn't exist, or a pattern of another grid" {
-  deck = strips(["a b", "c d"])
+  deck = letter_pairs(["a b", "c d"])
   prizes = square_then_card(latest: 2)
   missing = each(-1, 2)
   expect check_prize_claim(deck, prizes, missing, 0, ["a", "b"]) fails NoSuchPrize { .. }
@@ -50,7 +50,7 @@ test "a claim fails for a prize or a card that doesn't exist, or a pattern of an
 }
 
 test "a claim ignores its prize's stretch, and names a missing prize or card before bad patterns" {
-  deck = Deck<Int>.of([0, 1, 2, 3], strip(), strip().lines(), [[0, 1], [2, 3]])
+  deck = strips(4, 2, [[0, 1], [2, 3]])
   backward = [prize([strip().full_card()], 9, 0)]
   expect check_prize_claim(deck, backward, prize: 0, card: 0, [1, 0]) == strip().full_card()
 
@@ -58,13 +58,6 @@ test "a claim ignores its prize's stretch, and names a missing prize or card bef
   expect check_prize_claim(deck, bare, prize: 0, card: 0, [1, 0]) fails SetupError.no_patterns
   expect check_prize_claim(deck, bare, prize: 0, card: 2, [1, 0]) fails NoSuchCard { card: 2 }
   expect check_prize_claim(deck, bare, prize: 1, card: 2, [1, 0]) fails NoSuchPrize { prize: 1 }
-}
-
-fn classic() -> Grid { Grid(5, 5, free: [(2, 2)]) }
-
-fn deal_balls(count: Size, grid: Grid, card_count: Int, seed: Int = 1) -> Deck<Int> {
-  var rng = random.new(seed)
-  bingo.deal(List<Int>.filled_by(count, at => at + 1), grid, grid.lines(), card_count, edit rng)
 }
 
 fn plan<Item: Key + Copy + Owned>(
@@ -93,7 +86,7 @@ fn line_two_lines_and_card() -> List<Prize> {
 
 test "a line, two lines and the full card go to three cards, whose claims are good just in time" {
   seed = each(1..=20)
-  deck = deal_balls(75, classic(), 30, seed)
+  deck = dealt(balls(75), classic(), 30, seed)
   prizes = line_two_lines_and_card()
   round = plan(deck, prizes, seed: seed)
   expect Set.of(winners(round)).size == 3 and round.calls.sorted() == deck.items
@@ -115,7 +108,7 @@ test "a line, two lines and the full card go to three cards, whose claims are go
 
 test "a class's first three places are won on the turns that are asked for" {
   seed = each(1..=20)
-  deck = deal_balls(30, Grid(4, 4), 30, seed)
+  deck = dealt(balls(30), Grid(4, 4), 30, seed)
   round = plan(deck, [10, 12, 14].map(turn => prize(deck.patterns, turn, turn)), seed: seed)
   expect turns(round) == [10, 12, 14] and Set.of(winners(round)).size == 3
   for card in 0..30 {
@@ -124,7 +117,7 @@ test "a class's first three places are won on the turns that are asked for" {
 }
 
 test "in stretches that overlap, the turns rise, and every card wins every prize" {
-  deck = deal_balls(20, Grid(3, 3), 30)
+  deck = dealt(balls(20), Grid(3, 3), 30)
   prizes = [4, 5, 6].map(turn => prize(deck.patterns, turn, turn + 1))
   var rng = random.new(1), wins = Set<(Int, Int)>(), timings = Set<List<Size>>()
   for _ in 0..1000 {
@@ -139,7 +132,7 @@ test "in stretches that overlap, the turns rise, and every card wins every prize
 
 test "a card wins several prizes unless it's one prize per card" {
   seed = each(1..=10)
-  deck = strips(["a b", "c d"])
+  deck = letter_pairs(["a b", "c d"])
   shared = plan(deck, square_then_card(latest: 2), one_per_card: false, seed)
   expect Set.of(winners(shared)).size == 1 and turns(shared) == [1, 2]
   expect plan(deck, square_then_card(latest: 2), seed: seed) fails :not_found(1)
@@ -149,7 +142,7 @@ test "a card wins several prizes unless it's one prize per card" {
 }
 
 test "cards that share items win in just the orders that have no tie" {
-  deck = strips(["a b", "a c", "d c"])
+  deck = letter_pairs(["a b", "a c", "d c"])
   prizes = List.filled(3, prize([strip().full_card()], 1, 4))
   var rng = random.new(1), orders = Set<List<Size>>()
   for _ in 0..200 {
@@ -162,7 +155,7 @@ test "cards that share items win in just the orders that have no tie" {
 }
 
 test "bad prizes are refused, and the first of them is named" {
-  deck = deal_balls(75, classic(), 30)
+  deck = dealt(balls(75), classic(), 30)
   line = prize(classic().lines(), 20, 25)
   too_late = prize([classic().full_card()], 76, 80)
   gift = prize([classic().pattern("center", [(2, 2)])], 30, 40)
@@ -182,7 +175,7 @@ test "bad prizes are refused, and the first of them is named" {
 }
 
 test "no order exists if the stretches leave no room for rising turns" {
-  deck = deal_balls(75, classic(), 30)
+  deck = dealt(balls(75), classic(), 30)
   line = prize(classic().lines(), 20, 25)
   expect plan(deck, [line, prize([classic().corners()], 10, 20)]) fails :impossible(1)
   expect plan(deck, List.filled(7, line)) fails :impossible(6)
@@ -191,13 +184,13 @@ test "no order exists if the stretches leave no room for rising turns" {
 
 test "no order exists if there are too few cards for one prize each" {
   any_time = prize([strip().full_card()], 1, 4)
-  expect plan(strips(["a b", "a c", "d c"]), List.filled(4, any_time)) fails :impossible(3)
-  expect plan(strips(["a b"]), [prize([first_square()], 1, 4), any_time]) fails :impossible(1)
-  expect plan(strips([]), [any_time], one_per_card: each(true, false)) fails :impossible(0)
+  expect plan(letter_pairs(["a b", "a c", "d c"]), List.filled(4, any_time)) fails :impossible(3)
+  expect plan(letter_pairs(["a b"]), [prize([first_square()], 1, 4), any_time]) fails :impossible(1)
+  expect plan(letter_pairs([]), [any_time], one_per_card: each(true, false)) fails :impossible(0)
 }
 
 test "cards with the same items tie for the full card, unless just one is left in play" {
-  deck = deal_balls(24, classic(), 2)
+  deck = dealt(balls(24), classic(), 2)
   line = prize(classic().lines(), 8, 12)
   full_card = prize([classic().full_card()], 13, 24)
   expect plan(deck, [line, full_card], one_per_card: false) fails :impossible(1)
@@ -211,7 +204,7 @@ test "cards with the same items tie for the full card, unless just one is left i
 }
 
 test "no order exists if a prize ends too soon for its patterns, however hard an earlier one is" {
-  deck = deal_balls(30, Grid(4, 4), 30)
+  deck = dealt(balls(30), Grid(4, 4), 30)
   prizes = [prize(deck.patterns, 14, 14), prize([deck.grid.full_card()], 15, 15)]
   expect plan(deck, prizes, one_per_card: each(true, false)) fails :impossible(1)
 
@@ -220,14 +213,14 @@ test "no order exists if a prize ends too soon for its patterns, however hard an
 }
 
 test "a search that gives up names the prize that it couldn't place" {
-  deck = deal_balls(20, Grid(3, 3), 30)
+  deck = dealt(balls(20), Grid(3, 3), 30)
   (stretches, hard) = each(([15, 16, 17], 0), ([4, 15, 16], 1), ([4, 5, 15], 2))
   prizes = stretches.map(turn => prize(deck.patterns, turn, turn))
   expect plan(deck, prizes) fails :not_found(named) and named == hard
 }
 
 test "more attempts find a round that fewer miss" {
-  deck = deal_balls(30, Grid(4, 4), 30)
+  deck = dealt(balls(30), Grid(4, 4), 30)
   prizes = [11, 13, 15].map(turn => prize(deck.patterns, turn, turn))
   var rng = random.new(1)
   expect plan_prizes(deck, prizes, edit rng, one_per_card: true, max_attempts: 1) fails :not_found(
@@ -245,14 +238,14 @@ test "a failure's message names the prize" {
 }
 
 test "a seed gives the same round again, and another gives another" {
-  deck = deal_balls(75, classic(), 30)
+  deck = dealt(balls(75), classic(), 30)
   round = plan(deck, line_two_lines_and_card(), seed: 7)
   expect round == plan(deck, line_two_lines_and_card(), seed: 7)
   expect round.calls != plan(deck, line_two_lines_and_card(), seed: 8).calls
 }
 
 test "chance picks the turns, and the calls around the wins don't give the round away" {
-  deck = deal_balls(30, Grid(3, 3), 4)
+  deck = dealt(balls(30), Grid(3, 3), 4)
   prizes = [prize(deck.patterns, 6, 9), prize([deck.grid.full_card()], 18, 21)]
   var rng = random.new(1), timings = Set<List<Size>>(), rises = [0; 30], on_full_card = [0; 30]
   for _ in 0..600 {
@@ -275,8 +268,8 @@ test "chance picks the turns, and the calls around the wins don't give the round
 test "in a crowded game, a round that's found keeps the rules" (seed: Int) {
   var rng = random.new(seed), prizes = List<Prize>(), turn = 0
   grid = Grid(3, 3, free: if rng.chance(0.5) { [(1, 1)] } else { [] })
-  balls = List<Int>.filled_by(rng.between(20, 30), at => at + 1)
-  deck = bingo.deal(balls, grid, grid.lines(), rng.between(4, 12), edit rng, max_overlap: 9)
+  items = balls(rng.between(20, 30))
+  deck = bingo.deal(items, grid, grid.lines(), rng.between(4, 12), edit rng, max_overlap: 9)
   kinds = [grid.lines(), grid.lines() + [grid.corners()], grid.two_lines(), [grid.full_card()]]
   for at in 0..4 {
     turn = min(turn + rng.between(1, 7) + 3 * Int(at == 0), 20)

@@ -1,45 +1,31 @@
 // Saves a deck's cards, and gives them back as my own.
 
 import bingo { AddError, Card, CardError, Deck, Grid }
-import random
+import ./games { add, classic, dealt, numbers }
 
-fn dealt() -> Deck<Int> {
-  var rng = random.new(1)
-  grid = Grid(5, 5, free: [(2, 2)])
-  bingo.deal(
-    List<Int>.filled_by(75, item => item),
-    grid,
-    grid.lines(),
-    24,
-    edit rng,
-    max_overlap: 9,
-  )
-}
+fn printed() -> Deck<Int> { dealt(numbers(75), classic(), 24, max_overlap: 9) }
 
 fn give_back(deck: Deck<Int>, max_overlap: Int?) -> Deck<Int> {
   Deck.of(deck.items, deck.grid, deck.patterns, deck.cards, max_overlap)
 }
 
-fn add(deck: Deck<Int>, count: Int) -> Deck<Int> {
-  var rng = random.new(1)
-  bingo.add_cards(deck, count, edit rng)
-}
-
 // Even use leaves a single card just one choice of items.
 test "saved cards keep their overlap limit when cards are added" {
-  saved = give_back(dealt(), max_overlap: 9)
+  saved = give_back(printed(), max_overlap: 9)
   expect add(saved, 1) fails AddError.overlap_not_reached(11)
-  expect saved == dealt()
+  expect saved == printed()
   expect add(saved, 2).cards.size == 26 and add(saved, 2).overlap == 9
 }
 
 test "saved cards that are given back without a limit have none" {
-  larger = add(give_back(dealt(), none), 1)
+  larger = add(give_back(printed(), none), 1)
   expect larger.cards.size == 25 and larger.overlap == 11
 }
 
 test "cards that are already over the limit are refused, and I'm told their overlap" {
-  expect give_back(dealt(), max_overlap: each(8, 0, Int.min_value())) fails CardError.over_limit(9)
+  expect give_back(printed(), max_overlap: each(8, 0, Int.min_value())) fails CardError.over_limit(
+    9
+  )
   expect "{CardError.over_limit(9)}" == "the cards' overlap is 9, which is over the limit"
 }
 
