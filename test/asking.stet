@@ -4,6 +4,7 @@
 import bingo { Card, Deck, Grid, Pattern }
 import random { Rng }
 import tasks
+import ../tests/games { classic, numbers }
 
 const card_count = 4000
 
@@ -32,10 +33,10 @@ fn random_cards(item_count: Size, grid: Grid, edit rng: Rng) -> List<Card<Int>> 
 fn main() -> u8 {
   limits = tasks.Limits { cpu: :total(3s) }
   var rng = random.new(1), code: u8 = 0
-  for grid in [Grid(3, 3), Grid(4, 4), Grid(5, 5, free: [(2, 2)]), Grid(6, 6)] {
+  for grid in [Grid(3, 3), Grid(4, 4), classic(), Grid(6, 6)] {
     fewest = grid.items_per_card()
     for item_count in [fewest, fewest + fewest / 4, 3 * fewest, 100_000] {
-      items = List<Int>.filled_by(item_count, item => item)
+      items = numbers(item_count)
       cards = random_cards(item_count, grid, edit rng)
       for goal in Goal.all {
         deck = Deck.of(items, grid, patterns_of(goal, grid), copy cards)

@@ -1,20 +1,25 @@
 // Checks what it costs to give cards a chance, and to ask which have none.
 
 import bingo { Deck, Grid, Pattern }
-import random
 import tasks
+import ../tests/games { classic, dealt, free_center, numbers }
 
 // The limit is one that any cards meet, which makes for the quickest deal.
-fn deal(item_count: Size, grid: Grid, patterns: [Pattern], card_count: Int) -> Deck<Int> {
-  var rng = random.new(1)
-  items = List<Int>.filled_by(item_count, item => item)
-  bingo.deal(items, grid, patterns, card_count, edit rng, max_overlap: grid.items_per_card())
+fn quick_deal(item_count: Size, grid: Grid, patterns: List<Pattern>, card_count: Int) -> Deck<Int> {
+  dealt(
+    numbers(item_count),
+    grid,
+    card_count,
+    max_overlap: grid.items_per_card(),
+    patterns: patterns,
+  )
 }
 
 // Some of these cards can't be helped, so the search uses all its tries. That takes about 0.1 s.
-fn check_class(item_count: Size, grid: Grid, patterns: [Pattern]) {
+fn check_class(item_count: Size, grid: Grid, patterns: List<Pattern>) {
   limits = tasks.Limits { cpu: :total(1s) }
-  deck = tasks.isolated(limits: limits, () => deal(item_count, grid, patterns, card_count: 40))
+  deck =
+    tasks.isolated(limits: limits, () => quick_deal(item_count, grid, patterns, card_count: 40))
   if bingo.cards_that_cannot_win(deck).is_empty() { panic("the game is too easy to time") }
 }
 
@@ -22,20 +27,19 @@ fn check_class(item_count: Size, grid: Grid, patterns: [Pattern]) {
 // without. It's about a tenth.
 fn check_hall(grid: Grid) {
   start = Clock.monotonic()
-  deck = deal(75, grid, grid.lines(), card_count: 10_000)
+  deck = quick_deal(75, grid, grid.lines(), card_count: 10_000)
   limits = tasks.Limits { cpu: :total((Clock.monotonic() - start) / 3) }
   listed = tasks.isolated(limits: limits, () => bingo.cards_that_cannot_win(deck))
   if not listed.is_empty() { panic("a classic card can't win") }
 }
 
 fn main() {
-  small = Grid(3, 3, free: [(1, 1)])
-  classic = Grid(5, 5, free: [(2, 2)])
-  check_class(8, small, small.lines())
-  check_class(24, classic, classic.lines() + [classic.full_card(), classic.pattern("1", [(0, 0)])])
-  check_hall(classic)
+  check_class(8, free_center(), free_center().lines())
+  grid = classic()
+  check_class(24, grid, grid.lines() + [grid.full_card(), grid.pattern("1", [(0, 0)])])
+  check_hall(grid)
 
   // A few cards among thousands are found and helped.
-  crowded = deal(30, classic, classic.lines(), card_count: 4000)
+  crowded = quick_deal(30, grid, grid.lines(), card_count: 4000)
   if not bingo.cards_that_cannot_win(crowded).is_empty() { panic("a card in a crowd can't win") }
 }

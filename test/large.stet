@@ -1,7 +1,8 @@
 // Deals and plans games for a large hall, and with a long list of items.
 
-import bingo { Grid }
+import bingo
 import random
+import ../tests/games { classic }
 
 // An item of the user's own type.
 data Picture { id: Int, file: Text }
@@ -9,7 +10,7 @@ data Picture { id: Int, file: Text }
 fn run_game(item_count: Size, card_count: Int, max_overlap: Int, turn: Int) {
   var rng = random.new(1)
   pictures = List.filled_by(item_count, id => Picture { id, file: "{id}.png" })
-  grid = Grid(5, 5, free: [(2, 2)])
+  grid = classic()
   deck = bingo.deal(pictures, grid, grid.lines(), card_count, edit rng, max_overlap)
   round = bingo.plan(deck, turn, turn, edit rng)
   for card in 0..card_count {

@@ -4,17 +4,7 @@
 import bingo { Deck, Grid, Pattern, Prize }
 import random
 import tasks
-
-fn deal(item_count: Size, grid: Grid, card_count: Int, seed: Int) -> Deck<Int> {
-  var rng = random.new(seed)
-  bingo.deal(
-    List<Int>.filled_by(item_count, item => item),
-    grid,
-    grid.lines(),
-    card_count,
-    edit rng,
-  )
-}
+import ../tests/games { classic, dealt, numbers }
 
 fn on_turn(patterns: [Pattern], turn: Int) -> Prize {
   Prize { patterns, earliest: turn, latest: turn }
@@ -57,19 +47,21 @@ fn check_game(deck: Deck<Int>, third_place: Int, turns: [Int], time: Duration) {
 
 // A class's search gives up within about 0.4 s, and a hall's within about 2 s.
 fn main() {
-  classic = Grid(5, 5, free: [(2, 2)])
   for seed in 1..=10 {
-    check_game(deal(20, Grid(3, 3), 30, seed), third_place: 7, turns: [5, 10, 15], time: 2s)
-    check_game(deal(30, Grid(4, 4), 30, seed), third_place: 14, turns: [12, 17, 25], time: 2s)
-    check_game(deal(75, classic, 30, seed), third_place: 44, turns: [40, 49, 70], time: 2s)
+    small = dealt(numbers(20), Grid(3, 3), 30, seed)
+    check_game(small, third_place: 7, turns: [5, 10, 15], time: 2s)
+    medium = dealt(numbers(30), Grid(4, 4), 30, seed)
+    check_game(medium, third_place: 14, turns: [12, 17, 25], time: 2s)
+    large = dealt(numbers(75), classic(), 30, seed)
+    check_game(large, third_place: 44, turns: [40, 49, 70], time: 2s)
   }
 
-  hall = deal(75, classic, 1000, seed: 1)
+  hall = dealt(numbers(75), classic(), 1000, seed: 1)
   check_game(hall, third_place: 20, turns: [19, 30, 62], time: 10s)
   prizes = [
-    Prize { patterns: classic.lines(), earliest: 10, latest: 15 },
-    Prize { patterns: [classic.corners()], earliest: 16, latest: 25 },
-    Prize { patterns: [classic.full_card()], earliest: 55, latest: 62 },
+    Prize { patterns: classic().lines(), earliest: 10, latest: 15 },
+    Prize { patterns: [classic().corners()], earliest: 16, latest: 25 },
+    Prize { patterns: [classic().full_card()], earliest: 55, latest: 62 },
   ]
 
   if Set.of(plan(hall, prizes, true, time: 3s) else []).size != 3 { panic("no three winners") }

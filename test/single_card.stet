@@ -2,8 +2,8 @@
 // model that tries every set of items.
 
 import bingo { Deck, Grid }
-import random
 import tasks
+import ../tests/games { add, dealt, numbers }
 
 fn bits_of(card: [Int?]) -> u64 {
   card.filter_map(square => square).sum(item => u64(1) << item)
@@ -38,19 +38,17 @@ fn has_card(deck: Deck<Int>) -> Bool {
 
 fn is_added(deck: Deck<Int>, seed: Int) -> Bool {
   tasks.isolated(limits: tasks.Limits { cpu: :total(5s) }, () => {
-    var rng = random.new(seed)
-    _ = bingo.add_cards(deck, 1, edit rng) catch :overlap_not_reached(_) { return false }
+    _ = add(deck, 1, seed) catch :overlap_not_reached(_) { return false }
     true
   })
 }
 
 // With a card left out, the rest use the items unevenly.
 fn count_misses(item_count: Size, grid: Grid, card_count: Int, seed: Int) -> Int {
-  var rng = random.new(seed), misses = 0
-  items = List<Int>.filled_by(item_count, item => item)
-  dealt = bingo.deal(items, grid, grid.lines(), card_count, edit rng)
+  var misses = 0
+  whole = dealt(numbers(item_count), grid, card_count, seed)
   for left_out in 0..=1 {
-    deck = Deck.of(items, grid, grid.lines(), copy dealt.cards[left_out..], dealt.overlap)
+    deck = Deck.of(whole.items, grid, grid.lines(), copy whole.cards[left_out..], whole.overlap)
     if not is_added(deck, seed) and has_card(deck) {
       Log.line("missed a card for {deck.cards.size} from {item_count} items, with seed {seed}")
       misses += 1

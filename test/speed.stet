@@ -4,6 +4,7 @@
 import bingo { Deck, Grid, Pattern, Place, Prize }
 import random { Rng }
 import tasks
+import ../tests/games { numbers }
 
 table Game      | item_count: Size | side: Size | card_count: Size | extra_patterns: Size {
   many_items    | 200_000          | 5          | 5                | 0
@@ -23,16 +24,16 @@ fn patterns_of(game: Game, grid: Grid, edit rng: Rng) -> List<Pattern> {
   patterns
 }
 
-fn deal(game: Game, edit rng: Rng) -> Deck<Int> {
+fn deal_game(game: Game, edit rng: Rng) -> Deck<Int> {
   grid = Grid(game.side, game.side)
-  items = List<Int>.filled_by(game.item_count, item => item)
+  items = numbers(game.item_count)
   patterns = patterns_of(game, grid, edit rng)
   bingo.deal(items, grid, patterns, game.card_count, edit rng, max_trades: 2000)
 }
 
 fn play(game: Game) {
   var rng = random.new(1)
-  deck = deal(game, edit rng)
+  deck = deal_game(game, edit rng)
   items = deck.items
   round = bingo.plan(deck, 1, items.size, edit rng)
   for card in 0..game.card_count {
@@ -45,7 +46,7 @@ fn play(game: Game) {
 
 fn play_for_prizes(game: Game) {
   var rng = random.new(1)
-  deck = deal(game, edit rng)
+  deck = deal_game(game, edit rng)
   last = deck.items.size
   any_time = Prize { patterns: deck.patterns, earliest: 1, latest: last }
   _ = bingo.plan_prizes(deck, [any_time, any_time, any_time], edit rng, one_per_card: true)
