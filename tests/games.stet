@@ -1,6 +1,6 @@
 // The games that the tests in this folder and the scripts in test/ are played with.
 
-import bingo { Card, Deck, Grid, Pattern }
+import bingo { Card, Deck, Grid, Pattern, Round }
 import random
 
 pub fn classic() -> Grid { Grid(5, 5, free: [(2, 2)]) }
@@ -35,6 +35,13 @@ pub fn dealt(
 pub fn add<Item: Key + Copy + Owned>(deck: Deck<Item>, count: Int, seed: Int = 1) -> Deck<Item> {
   var rng = random.new(seed)
   bingo.add_cards(deck, count, edit rng)
+}
+
+// Plans one round after another, from seed 1.
+pub fn plan_many(deck: Deck<Int>, earliest: Int, latest: Int, count: Size) -> List<Round<Int>> {
+  var rng = random.new(1), rounds = List<Round<Int>>()
+  for _ in 0..count { rounds.push(bingo.plan(deck, earliest, latest, edit rng)) }
+  rounds
 }
 
 // Returns my own cards of one row, whose items count from 0.

@@ -69,6 +69,25 @@ test "a seed adds the same cards again, and another adds others" {
   expect add(deck, 3, seed: 8).cards[30..].all(card => not added.has(card))
 }
 
+test "a seed adds these very cards to a dealt deck" {
+  expect add(dealt(numbers(20), Grid(3, 3), 30), 2).cards[30..]
+    == [[19, 18, 16, 6, 15, 7, 3, 4, 0], [15, 4, 11, 16, 17, 13, 1, 7, 8]]
+  expect add(dealt(numbers(12), free_center(), 25, seed: 5), 1, seed: 5).cards[25..]
+    == [[5, 11, 10, 8, none, 1, 0, 4, 3]]
+}
+
+test "a seed adds this very card to a deck with no room in its limit" {
+  expect add(dealt(numbers(30), Grid(4, 4), 30, max_overlap: 9), 1).cards[30..]
+    == [[1, 12, 6, 15, 0, 18, 27, 22, 13, 4, 9, 19, 29, 8, 28, 20]]
+}
+
+test "a seed adds these very cards to an uneven deck" {
+  expect add(with_new_items(max_overlap: none), 2).cards[30..] == [
+    [43, 30, 38, 34, 32, 36, 35, 1, 2, 41, 31, 45, 26, 39, 14, 33],
+    [43, 37, 30, 45, 0, 7, 44, 41, 33, 3, 42, 39, 35, 36, 31, 40],
+  ]
+}
+
 test "a card is added to my own, from the items that they leave out" {
   deck = own_deck(8, ["ab", "cd"])
   larger = add(deck, 1)
@@ -198,25 +217,6 @@ test "twenty latecomers take no printed card's chance, even where few of them ca
   deck = dealt(numbers(item_count), grid, 30, seed: each(1..=3))
   listed = bingo.cards_that_cannot_win(add(deck, 20))
   expect listed.filter(card => card < 30) == bingo.cards_that_cannot_win(deck)
-}
-
-test "a seed adds these very cards to a dealt deck" {
-  expect add(dealt(numbers(20), Grid(3, 3), 30), 2).cards[30..]
-    == [[19, 18, 16, 6, 15, 7, 3, 4, 0], [15, 4, 11, 16, 17, 13, 1, 7, 8]]
-  expect add(dealt(numbers(12), free_center(), 25, seed: 5), 1, seed: 5).cards[25..]
-    == [[5, 11, 10, 8, none, 1, 0, 4, 3]]
-}
-
-test "a seed adds this very card to a deck with no room in its limit" {
-  expect add(dealt(numbers(30), Grid(4, 4), 30, max_overlap: 9), 1).cards[30..]
-    == [[1, 12, 6, 15, 0, 18, 27, 22, 13, 4, 9, 19, 29, 8, 28, 20]]
-}
-
-test "a seed adds these very cards to an uneven deck" {
-  expect add(with_new_items(max_overlap: none), 2).cards[30..] == [
-    [43, 30, 38, 34, 32, 36, 35, 1, 2, 41, 31, 45, 26, 39, 14, 33],
-    [43, 37, 30, 45, 0, 7, 44, 41, 33, 3, 42, 39, 35, 36, 31, 40],
-  ]
 }
 
 test "a latecomer's card is turned round so that a printed card keeps its chance" {

@@ -1,9 +1,9 @@
-// Which cards can win alone.
+// Which cards can win alone, and how the wins are shared among them.
 
-import bingo { Deck, Grid, cards_that_cannot_win }
+import bingo { Card, Deck, Grid, Pattern, cards_that_cannot_win }
 import crc
 import random
-import ./games { balls, cards_of, classic, dealt, free_center }
+import ./games { balls, cards_of, classic, dealt, free_center, numbers, plan_many }
 
 const letters: List<Text> = ["a", "b", "c", "d", "e", "f"]
 
@@ -30,7 +30,7 @@ test "a card doesn't tie with itself, and an empty deck lists nothing" {
 }
 
 test "cards with the same items are dealt for a full card, and all are listed" {
-  patterns: List<bingo.Pattern> = [classic().full_card()]
+  patterns: List<Pattern> = [classic().full_card()]
   deck = dealt(balls(24), classic(), 30, patterns: patterns)
   expect cards_that_cannot_win(deck) == List<Size>.filled_by(30, card => card)
 
@@ -73,8 +73,8 @@ test "with eight items on eight squares, about half of 30 cards can win" {
   expect listed <= 16 * 10
 }
 
-// The checksum is of the cards that were dealt before `deal` looked at who can win.
-test "classic cards can all win as they are, so a seed gives the same ones as ever" {
+// The checksum is of the cards as they first fall, so it would change if any item were moved.
+test "classic cards can all win as they are, so none of their items are moved" {
   deck = dealt(balls(75), classic(), 30, seed: 1)
   expect crc.crc32(0, "{deck.cards.map(card => card.filter_map(square => square))}") == 1072520953
   expect cards_that_cannot_win(deck) == []
@@ -94,4 +94,71 @@ test "rearranged cards still look shuffled" {
   }
 
   expect squares_alike <= 30 * 29 / 2 * 5 / 4
+}
+
+// Returns cards that are left to chance, as a user's own might be. `deal` would rearrange them.
+fn random_deck(item_count: Size, grid: Grid, card_count: Int, seed: Int) -> Deck<Int> {
+  var rng = random.new(seed), cards = Set<Card<Int>>()
+  items = numbers(item_count)
+  while cards.size < card_count {
+    var hand = rng.sample(items, grid.items_per_card())
+    _ = cards.add(grid.is_free.map(is_free => if is_free { none } else { hand.pop() }))
+  }
+
+  Deck.of(items, grid, grid.lines(), cards.keys())
+}
+
+fn crowded_deck(item_count: Size, card_count: Int, seed: Int) -> Deck<Int> {
+  random_deck(item_count, free_center(), card_count, seed)
+}
+
+// Counts, for each card, the patterns whose items would win for it and for no other card.
+fn count_lone_patterns(deck: Deck<Int>) -> List<Int> {
+  var counts = List.filled(deck.cards.size, 0)
+  for at, card in deck.cards {
+    for pattern in deck.patterns {
+      called = pattern.squares.filter_map(square => card[square])
+      if deck.finishing_turns(called).count(turn => turn is not none) == 1 { counts[at] += 1 }
+    }
+  }
+
+  counts
+}
+
+test "a card's share of the wins is its share of the patterns that can win alone" {
+  deck = crowded_deck(15, 30, seed: each(1, 2))
+  lone_patterns = count_lone_patterns(deck)
+  expect lone_patterns.has(0) and lone_patterns.any(count => count >= 3)
+
+  // Each of those patterns should win about 100 times. This allows four standard deviations.
+  rounds = plan_many(deck, 1, 15, 100 * lone_patterns.sum())
+  for card, count in lone_patterns {
+    wins = rounds.count(round => round.winner == card)
+    expect (wins - 100 * count).abs() <= 4 * (100 * count).isqrt()
+  }
+}
+
+test "if only one card can win alone, it wins every round" {
+  deck = crowded_deck(8, 25, seed: 3)
+  lone_patterns = count_lone_patterns(deck)
+  expect lone_patterns.count(count => count > 0) == 1
+  expect plan_many(deck, 1, 8, 100).all(round => lone_patterns[round.winner] > 0)
+}
+
+test "with nine items on nine squares, most of 30 random cards never win" {
+  deck = random_deck(9, Grid(3, 3), card_count: 30, seed: each(1..=5))
+  expect 15 < count_lone_patterns(deck).count(count => count == 0) < 30
+}
+
+test "in about one random deck in six of the most crowded kind, nobody can win alone" {
+  var rng = random.new(1), hopeless = 0
+  for seed in 0..100 {
+    deck = crowded_deck(8, 30, seed)
+    if count_lone_patterns(deck).sum() == 0 {
+      expect bingo.plan(deck, 1, 8, edit rng) fails :impossible
+      hopeless += 1
+    }
+  }
+
+  expect 10 <= hopeless <= 25
 }

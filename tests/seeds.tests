@@ -1,4 +1,4 @@
-// A seed's cards and rounds, as checksums from before cards could be added to a deck.
+// Pins a seed's cards and rounds by their checksums, so that they can't change unnoticed.
 
 import bingo { Grid, Prize }
 import crc
@@ -15,12 +15,12 @@ fn checksum(item_count: Size, grid: Grid, card_count: Int, max_overlap: Int? = n
   crc.crc32(0, "{deck.cards} {round.calls} {prize_round.calls} {rng.next()}")
 }
 
-test "a seed gives the same game as ever, with or without an overlap limit" {
+test "a seed gives this very game, with or without an overlap limit" {
   expect checksum(30, Grid(4, 4), 30) == 2609267035
   expect checksum(75, classic(), 30, max_overlap: 9) == 1582149516
 }
 
-test "a seed gives the same game as ever, where cards have to be rearranged or would repeat" {
+test "a seed gives this very game, where cards have to be rearranged or would repeat" {
   expect checksum(12, free_center(), 25) == 2617104932
   expect checksum(8, Grid(1, 2), 24) == 586468120
 }

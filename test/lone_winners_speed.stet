@@ -1,4 +1,4 @@
-// Checks what it costs to give cards a chance, and to ask which have none.
+// Checks how long it takes to help cards win alone, and to ask which of them can't.
 
 import bingo { Deck, Grid, Pattern }
 import tasks
@@ -23,8 +23,7 @@ fn check_class(item_count: Size, grid: Grid, patterns: List<Pattern>) {
   if bingo.cards_that_cannot_win(deck).is_empty() { panic("the game is too easy to time") }
 }
 
-// A deal asks the question once, so if that's a small part of it, it's about as quick as it was
-// without. It's about a tenth.
+// Every deal asks who can't win, so that has to be a small part of its time. It's about a tenth.
 fn check_hall(grid: Grid) {
   start = Clock.monotonic()
   deck = quick_deal(75, grid, grid.lines(), card_count: 10_000)
