@@ -18,7 +18,7 @@ import ./game/card as game_card { completed_pattern, completes, has_won }
 import ./game/deck as game_deck
 import ./game/grid as game_grid
 import ./game/lone_win { can_win_alone, first_winner_can_win_alone }
-import ./game/overlap { overlap }
+import ./game/overlap { share_at_most }
 import ./game/prize as game_prize { has_good_stretch, is_good_prize }
 import ./game/prize_round as game_prize_round {
   are_finishing_turns, gives_prizes, is_out_of_reach, play_prizes,
@@ -93,11 +93,7 @@ pub fn deal<Item: Key + Copy + Owned>(
   }
 
   claim if succeeds { has_even_use(result.cards, items) }
-  claim if succeeds and max_overlap is some(limit) {
-    every a in 0..card_count {
-      every b in 0..a { overlap(result.cards[a], result.cards[b]) <= limit }
-    }
-  }
+  claim if succeeds and max_overlap is some(limit) { share_at_most(result.cards, limit) }
 
   // Every failure tells the truth. So with good input and no overlap limit, a deal never fails.
   claim if fails SetupError(problem) { game_deck.is_setup_fault(problem, items, grid, patterns) }
@@ -186,11 +182,7 @@ pub fn add_cards<Item: Key + Copy + Owned>(
 
   // The limit holds for the old cards and the new, and for any that are added later.
   claim if succeeds { result.max_overlap == deck.max_overlap }
-  claim if succeeds and deck.max_overlap is some(limit) {
-    every a in 0..result.cards.size {
-      every b in 0..a { overlap(result.cards[a], result.cards[b]) <= limit }
-    }
-  }
+  claim if succeeds and deck.max_overlap is some(limit) { share_at_most(result.cards, limit) }
 
   // Every failure tells the truth, though a search that gives up may have missed an answer.
   claim fails :no_cards == (count < 1)

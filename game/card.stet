@@ -13,7 +13,6 @@ pub fn completed_pattern<Item: Key + Copy + Owned>(
 ) -> Pattern? {
   proved require stay_within(patterns, card.size)
   claim (result is not none) == has_won(card, patterns, called)
-  claim if result is some(pattern) { patterns.has(pattern) and completes(card, pattern, called) }
   claim result == patterns.first_where(pattern => completes(card, pattern, called))
 
   marked = Set.of(called)

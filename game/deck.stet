@@ -2,7 +2,7 @@
 
 import ./card { Card, completed_pattern, completes, finishing_turns, has_won, is_by, stay_within }
 import ./grid { Grid, Pattern, is_made_for }
-import ./overlap { is_drawn_from, largest_overlap, overlap, some_two_share }
+import ./overlap { is_drawn_from, largest_overlap, share_at_most, some_two_share }
 
 // `overlap` is the most items that any two of the cards share. `max_overlap` is the limit that they
 // were dealt or given with, if any, which cards that are added have to keep too.
@@ -24,9 +24,7 @@ pub type Deck<Item: Key + Copy + Owned> {
 
   // No two cards share more items than the deck says, and some two share that many.
   claim @overlap == 0 or some_two_share(@cards, @overlap)
-  claim every a in 0..@cards.size {
-    every b in 0..a { overlap(@cards[a], @cards[b]) <= @overlap }
-  }
+  claim share_at_most(@cards, @overlap)
 
   claim if @max_overlap is some(limit) { @overlap <= limit }
 
@@ -152,10 +150,6 @@ pub fn Deck.check_claim(self, card: Int, called: [Item]) -> Pattern? fails NoSuc
   claim succeeds == (0 <= card < @cards.size)
   claim if succeeds {
     (result is not none) == has_won(@cards[card], @patterns, called)
-  }
-
-  claim if succeeds and result is some(pattern) {
-    @patterns.has(pattern) and completes(@cards[card], pattern, called)
   }
 
   claim if succeeds {
@@ -291,12 +285,6 @@ pub spec fn are_good_cards<Item: Exact>(cards: [List<Item?>], items: [Item], gri
 // Fewer than two cards have an overlap of 0, so no cards keep a limit below that.
 spec fn keep_limit<Item: Exact>(cards: [List<Item?>], max_overlap: Int?) -> Bool {
   if max_overlap is some(limit) { limit >= 0 and share_at_most(cards, limit) } else { true }
-}
-
-spec fn share_at_most<Item: Exact>(cards: [List<Item?>], count: Int) -> Bool {
-  every a in 0..cards.size {
-    every b in 0..a { overlap(cards[a], cards[b]) <= count }
-  }
 }
 
 spec fn is_card_fault<Item: Exact>(

@@ -5,10 +5,7 @@ import ./card { Card }
 // Returns the most items that any two of the cards share, or 0 if there are no two.
 pub fn largest_overlap<Item: Key + Copy + Owned>(items: [Item], cards: [Card<Item>]) -> Size {
   proved require every card in cards { is_drawn_from(card, items) }
-  claim every a in 0..cards.size {
-    every b in 0..a { overlap(cards[a], cards[b]) <= result }
-  }
-
+  claim share_at_most(cards, result)
   claim result == 0 or some_two_share(cards, result)
 
   // Every pair of cards is compared, so the items are numbered first, and not hashed each time.
@@ -17,16 +14,12 @@ pub fn largest_overlap<Item: Key + Copy + Owned>(items: [Item], cards: [Card<Ite
   var largest: Size = 0
   for a, numbers in numbered {
     // The pairs of earlier cards are done.
-    invariant every i in 0..a {
-      every b in 0..i { overlap(cards[i], cards[b]) <= largest }
-    }
+    invariant share_at_most(cards[..a], largest)
 
     is_on_card = marks(numbers, items.size)
     for b in 0..a {
       invariant largest == 0 or some_two_share(cards, largest)
-      invariant every i in 0..a {
-        every j in 0..i { overlap(cards[i], cards[j]) <= largest }
-      }
+      invariant share_at_most(cards[..a], largest)
 
       // So are this card's pairs so far.
       invariant every j in 0..b { overlap(cards[a], cards[j]) <= largest }
@@ -93,6 +86,13 @@ fn count_marked(numbers: [Size], is_marked: [Bool]) -> Size {
 // How many of the second card's items are also on the first.
 pub spec fn overlap<Item: Exact>(first: [Item?], second: [Item?]) -> Int {
   second.count(square => square is not none and first.has(square))
+}
+
+// No two of the cards have more than `count` items in common.
+pub spec fn share_at_most<Item: Exact>(cards: [List<Item?>], count: Int) -> Bool {
+  every a in 0..cards.size {
+    every b in 0..a { overlap(cards[a], cards[b]) <= count }
+  }
 }
 
 pub spec fn some_two_share<Item: Exact>(cards: [List<Item?>], count: Int) -> Bool {

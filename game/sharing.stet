@@ -5,7 +5,7 @@
 
 import ./deck { has_no_repeat, is_card_of }
 import ./grid { Grid }
-import ./overlap { is_drawn_from, overlap }
+import ./overlap { is_drawn_from, overlap, share_at_most }
 
 // Whether any `card_count` cards, even or not, have two that share at least `floor` items.
 pub spec fn must_share<Item: Key + Copy + Owned>(
@@ -18,12 +18,6 @@ pub spec fn must_share<Item: Key + Copy + Owned>(
     if cards.size == card_count and every card in cards { is_card_of(card, items, grid) } {
       not share_at_most(cards, floor - 1)
     }
-  }
-}
-
-pub spec fn share_at_most<Item: Exact>(cards: [List<Item?>], limit: Int) -> Bool {
-  every a in 0..cards.size {
-    every b in 0..a { overlap(cards[a], cards[b]) <= limit }
   }
 }
 
