@@ -20,11 +20,9 @@ import ./game/grid as game_grid
 import ./game/lone_win { can_win_alone, first_winner_can_win_alone }
 import ./game/overlap { share_at_most }
 import ./game/prize as game_prize { has_good_stretch, is_good_prize }
-import ./game/prize_round as game_prize_round {
-  are_finishing_turns, gives_prizes, is_out_of_reach, play_prizes,
-}
+import ./game/prize_round as game_prize_round { gives_prizes, is_out_of_reach, play_prizes }
 import ./game/round as game_round {
-  calls_each_item_once, has_one_first_winner, has_true_finishing_turns,
+  are_finishing_turns, calls_each_item_once, has_one_first_winner,
 }
 import ./game/sharing { must_share }
 import ./search/calling { Stretch, find_calls }
@@ -262,8 +260,10 @@ pub fn plan<Item: Key + Copy + Owned>(
 ) -> Round<Item> fails PlanError {
   claim if succeeds { has_one_first_winner(result, deck) }
   claim if succeeds { earliest <= result.winning_turn <= latest }
-  claim if succeeds { calls_each_item_once(result, deck) }
-  claim if succeeds { has_true_finishing_turns(result, deck) }
+  claim if succeeds { calls_each_item_once(result.calls, deck.items) }
+  claim if succeeds {
+    are_finishing_turns(result.finishing_turns, deck, deck.patterns, result.calls)
+  }
 
   // So a card that's listed as unable to win is never the winner.
   claim if succeeds { can_win_alone(deck, result.winner) }
@@ -344,10 +344,7 @@ pub fn plan_prizes<Item: Key + Copy + Owned>(
       and gives_prizes(result, deck, prizes, prizes.size, one_per_card)
   }
 
-  claim if succeeds {
-    result.calls.all_distinct(item => item) and every item in deck.items { result.calls.has(item) }
-  }
-
+  claim if succeeds { calls_each_item_once(result.calls, deck.items) }
   claim if succeeds {
     every at, win in result.wins {
       are_finishing_turns(win.finishing_turns, deck, prizes[at].patterns, result.calls)

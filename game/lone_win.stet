@@ -7,13 +7,9 @@ import ./round { Round, calls_each_item_once, has_one_first_winner }
 // Some order of all the game's items makes the card the only first winner.
 pub spec fn can_win_alone<Item: Key + Copy + Owned>(deck: Deck<Item>, card: Int) -> Bool {
   any calls: List<Item> {
-    is_calling_order(calls, deck.items)
+    calls_each_item_once(calls, deck.items)
       and any turn in 0..=calls.size { is_only_winner(deck, card, calls[..turn]) }
   }
-}
-
-pub spec fn is_calling_order<Item: Exact>(calls: [Item], items: [Item]) -> Bool {
-  calls.size == items.size and every item in items { calls.has(item) }
 }
 
 // A win is never undone, so a card that's the only one to have won was also the first.
@@ -30,7 +26,7 @@ pub proof fn first_winner_can_win_alone<Item: Key + Copy + Owned>(
   round: Round<Item>,
   deck: Deck<Item>,
 ) {
-  require calls_each_item_once(round, deck), has_one_first_winner(round, deck)
+  require calls_each_item_once(round.calls, deck.items), has_one_first_winner(round, deck)
   claim can_win_alone(deck, round.winner)
 
   prove is_only_winner(deck, round.winner, round.calls[..round.winning_turn])

@@ -6,7 +6,7 @@ import ./card { completes, finishing_turns, has_won }
 import ./deck { Deck, are_good_patterns }
 import ./grid { Pattern }
 import ./prize { Prize }
-import ./round { has_each_item_once }
+import ./round { are_finishing_turns, calls_each_item_once, has_each_item_once }
 
 // `calls` has every item once, and `wins` has one entry for each prize.
 pub data PrizeRound<Item: Owned> { calls: List<Item>, wins: List<Win> }
@@ -24,10 +24,7 @@ pub fn play_prizes<Item: Key + Copy + Owned>(
   take calls: List<Item>,
 ) -> PrizeRound<Item>? {
   proved require every prize in prizes { are_good_patterns(prize.patterns, deck.grid) }
-  claim if result is some(round) {
-    round.calls.all_distinct(item => item) and every item in deck.items { round.calls.has(item) }
-  }
-
+  claim if result is some(round) { calls_each_item_once(round.calls, deck.items) }
   claim if result is some(round) {
     round.wins.size == prizes.size and gives_prizes(round, deck, prizes, prizes.size, one_per_card)
   }
@@ -158,19 +155,5 @@ pub spec fn is_out_of_reach<Item: Key + Copy + Owned>(
 ) -> Bool {
   every round: PrizeRound<Item> {
     not gives_prizes(round, deck, prizes, last + 1, one_per_card)
-  }
-}
-
-// Each card has won from its finishing turn on, and not before.
-pub spec fn are_finishing_turns<Item: Key + Copy + Owned>(
-  turns: [Size],
-  deck: Deck<Item>,
-  patterns: [Pattern],
-  calls: [Item],
-) -> Bool {
-  turns.size == deck.cards.size and every i, card in deck.cards {
-    turns[i] <= calls.size and every turn in 0..=calls.size {
-      has_won(card, patterns, calls[..turn]) == (turn >= turns[i])
-    }
   }
 }

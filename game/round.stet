@@ -4,6 +4,7 @@ must not panic
 
 import ./card { completes, has_won }
 import ./deck { Deck, find_repeat }
+import ./grid { Pattern }
 
 // `calls` has every item once. The first call is turn 1, so `calls[..turn]` is what has been called
 // by a turn. `winner` is a position in the deck's cards, and `finishing_turns` has the turn on
@@ -18,8 +19,11 @@ pub data Round<Item: Owned> {
 // Plays the calls against the deck. Returns none unless they have each item once, and one card wins
 // before all the others.
 pub fn play<Item: Key + Copy + Owned>(deck: Deck<Item>, take calls: List<Item>) -> Round<Item>? {
-  claim if result is some(round) { calls_each_item_once(round, deck) }
-  claim if result is some(round) { has_true_finishing_turns(round, deck) }
+  claim if result is some(round) { calls_each_item_once(round.calls, deck.items) }
+  claim if result is some(round) {
+    are_finishing_turns(round.finishing_turns, deck, deck.patterns, round.calls)
+  }
+
   claim if result is some(round) { has_one_first_winner(round, deck) }
 
   if not has_each_item_once(calls, deck.items) { return none }
@@ -39,23 +43,22 @@ pub fn has_each_item_once<Item: Key + Copy + Owned>(calls: [Item], items: [Item]
   calls.size == items.size and find_repeat(calls) is none and Set.of(calls).has_all(Set.of(items))
 }
 
-pub spec fn calls_each_item_once<Item: Key + Copy + Owned>(
-  round: Round<Item>,
-  deck: Deck<Item>,
-) -> Bool {
-  round.calls.size == deck.items.size
-    and round.calls.all_distinct(item => item)
-    and every item in deck.items { round.calls.has(item) }
+pub spec fn calls_each_item_once<Item: Exact>(calls: [Item], items: [Item]) -> Bool {
+  calls.size == items.size
+    and calls.all_distinct(item => item)
+    and every item in items { calls.has(item) }
 }
 
 // Each card has won from its finishing turn on, and not before.
-pub spec fn has_true_finishing_turns<Item: Key + Copy + Owned>(
-  round: Round<Item>,
+pub spec fn are_finishing_turns<Item: Key + Copy + Owned>(
+  turns: [Size],
   deck: Deck<Item>,
+  patterns: [Pattern],
+  calls: [Item],
 ) -> Bool {
-  round.finishing_turns.size == deck.cards.size and every i, card in deck.cards {
-    round.finishing_turns[i] <= round.calls.size and every turn in 0..=round.calls.size {
-      has_won(card, deck.patterns, round.calls[..turn]) == (turn >= round.finishing_turns[i])
+  turns.size == deck.cards.size and every i, card in deck.cards {
+    turns[i] <= calls.size and every turn in 0..=calls.size {
+      has_won(card, patterns, calls[..turn]) == (turn >= turns[i])
     }
   }
 }

@@ -3,9 +3,9 @@
 import ../game/card { has_won }
 import ../game/deck { Deck, has_no_repeat }
 import ../game/grid { Pattern }
-import ../game/lone_win { can_win_alone, is_calling_order, is_only_winner }
+import ../game/lone_win { can_win_alone, is_only_winner }
 import ../game/overlap { is_drawn_from, is_numbering, numbering }
-import ../game/round { Round, has_one_first_winner }
+import ../game/round { Round, calls_each_item_once, has_one_first_winner }
 import ./sets { is_set_of }
 
 // One way for a card to win: the items that one pattern needs on it. An item is its position in the
@@ -207,7 +207,7 @@ pub proof fn lone_line_wins<Item: Key + Copy + Owned>(deck: Deck<Item>, lines: [
   needed = line.items.map(number => deck.items[number])
   opening = deck.items.filter(item => needed.has(item))
   calls = opening + deck.items.filter(item => not needed.has(item))
-  prove is_calling_order(calls, deck.items)
+  prove calls_each_item_once(calls, deck.items)
   prove calls[..opening.size] == opening
   prove every number in 0..deck.items.size {
     opening.has(deck.items[number]) == line.items.has(number)
