@@ -3,7 +3,8 @@
 must only panic explicitly
 
 import random { Rng }
-import ./hands { Hand, count_possible_hands, nth_arrangement, numbers, shuffled_numbers }
+import ./hands { Hand, count_possible_hands, nth_arrangement, numbers }
+import ./least_used { least_used_first }
 import ./sets { is_hand, is_set_of }
 
 const most_put_back = 4
@@ -69,8 +70,14 @@ fn Tally.remove(edit self, position: Int, hand: Hand) {
   for item in hand { _ = @holders[item].swap_remove(position) }
 }
 
+fn Tally.uses(self) -> List<Size> {
+  claim result.size == @holders.size
+
+  @holders.map(positions => Size(positions.size))
+}
+
 fn Tally.is_even(self) -> Bool {
-  uses = @holders.map(positions => Size(positions.size))
+  uses = @uses()
   fewest = uses.min() else return true
   uses.all(count => count <= fewest + 1)
 }
@@ -80,8 +87,7 @@ fn Tally.is_even(self) -> Bool {
 fn Tally.draw(edit self, position: Int, hand_size: Size, edit rng: Rng) -> Hand {
   claim @holders.size == old @holders.size and is_hand(result, @holders.size, hand_size)
 
-  var items = shuffled_numbers(@holders.size, edit rng)  // This breaks ties by chance.
-  items.sort_by_int(item => @holders[item].size)
+  items = least_used_first(@uses(), edit rng)
   for pool_size in hand_size..=items.size {
     hand = @free_hand(rng.sample(items[..pool_size], pool_size), hand_size) else continue
     @add(position, hand)

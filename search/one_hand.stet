@@ -4,7 +4,8 @@
 must not panic
 
 import random { Rng }
-import ./hands { Hand, shuffled_numbers }
+import ./hands { Hand }
+import ./least_used { least_used_first, use_counts }
 import ./sets { index_of, is_hand, is_index_of, is_set_of }
 
 // With many items there are too many choices. A step reads a count for each printed hand, and costs
@@ -29,7 +30,7 @@ pub fn find_hand(
   claim if result is some(hand) { is_hand(hand, item_count, hand_size) }
 
   holders = index_of(printed, item_count)
-  (pool, required) = choose_pool(holders, hand_size, must_be_even, edit rng)
+  (pool, required) = choose_pool(use_counts(holders), hand_size, must_be_even, edit rng)
 
   // The hand needs enough items that aren't on each printed one, so it can only pass over so many.
   in_pool = Set.of(pool)
@@ -76,20 +77,19 @@ type Branch { next: Size, taken: List<Size>, shared: List<Size>, passed: List<Si
 
 // Returns the items that the hand may have, the least used first, and how many of those it has to.
 fn choose_pool(
-  holders: [List<Size>],
+  uses: [Size],
   hand_size: Size,
   must_be_even: Bool,
   edit rng: Rng,
 ) -> (List<Size>, Size) {
-  claim is_set_of(result.0, holders.size)
+  claim is_set_of(result.0, uses.size)
 
-  var pool = shuffled_numbers(holders.size, edit rng)  // This breaks ties by chance.
-  pool.sort_by_int(item => holders[item].size)
+  pool = least_used_first(uses, edit rng)
   if not must_be_even { return (pool, 0) }
 
   // To stay even, the hand has only the least used items, or else it has them all.
-  fewest = holders.map(positions => Size(positions.size)).min()
-  least_used = pool.filter(item => holders[item].size == fewest)
+  fewest = uses.min()
+  least_used = pool.filter(item => uses[item] == fewest)
   if least_used.size >= hand_size { (least_used, 0) } else { (pool, least_used.size) }
 }
 

@@ -7,6 +7,7 @@ must not panic
 import random { Rng }
 import ../game/sharing { least_sharing }
 import ./hands { Hand, numbers }
+import ./least_used { use_counts }
 import ./sets { index_of, is_hand, is_index_of, is_set_of }
 
 // Returns an overlap that some two hands of any deal must reach. An item that's in n hands is
@@ -87,7 +88,7 @@ pub fn Market.new(
   claim result.hands == hands and result.holders.size == item_count
 
   holders = index_of(hands, item_count)
-  fewest_uses = holders.map(positions => Size(positions.size)).min() else 0
+  fewest_uses = use_counts(holders).min() else 0
   Market { hands, holders, printed, fewest_uses, any_item }
 }
 

@@ -4,7 +4,8 @@
 must not panic
 
 import random { Rng }
-import ./hands { Hand, shuffled_numbers }
+import ./hands { Hand }
+import ./least_used { least_used_first, use_counts }
 import ./sets { is_hand, is_set_of }
 import ./trading { Market, have_same_sizes, lower_overlap }
 
@@ -65,8 +66,7 @@ fn refill(edit market: Market, hand: Size, limit: Int, edit rng: Rng) {
   claim market.holders.size == old market.holders.size and market.printed == old market.printed
   claim have_same_sizes(market.hands, old market.hands)
 
-  var items = shuffled_numbers(market.holders.size, edit rng)  // This breaks ties by chance.
-  items.sort_by_int(item => market.holders[item].size)
+  items = least_used_first(use_counts(market.holders), edit rng)
   var trader = market.trader(hand)
   for taken in items {
     invariant trader.shared.size == market.hands.size
