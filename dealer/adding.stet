@@ -36,7 +36,7 @@ pub fn choose_added_hands<Item: Key + Copy + Owned>(
 
   // Their overlap is lowered, at no cost in even use.
   goal = printed.max_overlap else floor
-  hands = lower_overlap(hands, item_count, goal, max_trades, edit rng, printed: printed_count)
+  hands = lower_overlap(hands, item_count, goal, max_trades, edit rng, printed_count)
 
   // In an uneven deck, it's lowered further at the cost of some of the least used items.
   if not is_even {

@@ -23,17 +23,17 @@ const max_squares_read = 1_000_000
 // It swaps at random, and keeps every swap that costs nobody their chance. Most help nobody either,
 // but they move lines out of the way of later ones, and they keep the cards looking shuffled.
 //
-// The first `printed` hands never change, so one of those is helped by moving a line out of its
-// way.
+// The first `printed_count` hands never change, so one of those is helped by moving a line out of
+// its way.
 pub fn arrange(
   hands: [Hand],
-  printed: Size,
+  printed_count: Size,
   item_count: Size,
   shapes: [Shape],
   take waiting: List<Size>,
   edit rng: Rng,
 ) -> List<Hand>? {
-  proved require printed < hands.size
+  proved require printed_count < hands.size
   proved require every hand in hands { is_hand(hand, item_count, hands[0].size) }
   proved require every shape in shapes { is_shape(shape, hands[0].size) }
   proved require every card in waiting { card < hands.size }
@@ -56,11 +56,17 @@ pub fn arrange(
 
     // Half the tries go to waiting cards, which may be a few among thousands.
     waiting_card = rng.choice(waiting) else break
-    card = if rng.chance(0.5) { waiting_card } else { printed + rng.below(hands.size - printed) }
+    new_count = hands.size - printed_count
+    card = if rng.chance(0.5) { waiting_card } else { printed_count + rng.below(new_count) }
     first = rng.below(hand_size)
     second = (first + rng.between(1, hand_size - 1)) % hand_size
     was_waiting = layout.lone_lines[card] is none
-    if card < printed { layout.look_again(card) } else { layout.try_swap(card, first, second) }
+    if card < printed_count {
+      layout.look_again(card)
+    } else {
+      layout.try_swap(card, first, second)
+    }
+
     if was_waiting and layout.lone_lines[card] is not none { waiting.retain(each => each != card) }
   }
 

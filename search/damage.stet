@@ -37,8 +37,8 @@ pub type Damage {
     every card in chance.spoilers { card < @spoiled.size }
   }
 
-pub fn Damage.new(hands: [Hand], printed: Size, shapes: [Shape]) -> Damage {
-  proved require printed <= hands.size
+pub fn Damage.new(hands: [Hand], printed_count: Size, shapes: [Shape]) -> Damage {
+  proved require printed_count <= hands.size
   proved require every hand in hands {
     every shape in shapes { is_shape(shape, hand.size) }
   }
@@ -46,7 +46,10 @@ pub fn Damage.new(hands: [Hand], printed: Size, shapes: [Shape]) -> Damage {
   claim result.shapes == shapes and result.spoiled.size == hands.size
 
   var lines = List<Line>()
-  for card, hand in hands[..printed] { lines += shapes.map(shape => line_of(card, hand, shape)) }
+  for card, hand in hands[..printed_count] {
+    lines += shapes.map(shape => line_of(card, hand, shape))
+  }
+
   var damage = Damage {
     shapes,
     printed_lines: LineIndex(lines),
@@ -57,7 +60,7 @@ pub fn Damage.new(hands: [Hand], printed: Size, shapes: [Shape]) -> Damage {
     if damage.printed_lines.is_lone(line) { damage.add_chance(line) }
   }
 
-  for card in printed..hands.size { damage.set_hand(card, hands[card]) }
+  for card in printed_count..hands.size { damage.set_hand(card, hands[card]) }
   damage
 }
 

@@ -7,7 +7,7 @@ import ../game/layouts { count_layouts, one_more_square }
 import ./sets { is_hand, is_set_of }
 
 // The items on a card's squares, apart from the free ones. An item is its position in the deck's
-// list.
+// list. The searches know a card only by its number, which is its hand's position among the hands.
 pub type Hand = List<Size>
 
 // Drawing all n of n bases takes about ln(n) draws for each, so this is nearly always enough.

@@ -13,7 +13,7 @@ const most_put_back = 4
 // least used items. There have to be that many left. With `must_be_even`, all the hands together
 // use the items evenly, or else it returns none after `max_redraws` tries.
 pub fn more_hands(
-  printed: [Hand],
+  printed_hands: [Hand],
   item_count: Size,
   hand_size: Size,
   count: Size,
@@ -22,17 +22,17 @@ pub fn more_hands(
   edit rng: Rng,
 ) -> List<Hand>? {
   proved require 1 <= hand_size <= item_count
-  proved require every hand in printed { is_hand(hand, item_count, hand_size) }
+  proved require every hand in printed_hands { is_hand(hand, item_count, hand_size) }
   claim must_be_even or result is not none
   claim if result is some(hands) {
     hands.size == count and every hand in hands { is_hand(hand, item_count, hand_size) }
   }
 
   var tally = Tally { holders: List.filled(item_count, Set<Int>()), in_use: Set() }
-  for position, hand in printed { tally.add(position, hand) }
+  for card, hand in printed_hands { tally.add(card, hand) }
   var hands = List<Hand>()
   for place in 0..count {
-    hands.push(tally.draw(printed.size + place, hand_size, edit rng))
+    hands.push(tally.draw(printed_hands.size + place, hand_size, edit rng))
   }
 
   // In a game with few possible hands, all those of the least used items may be taken. Other
@@ -42,38 +42,38 @@ pub fn more_hands(
     if redraws_left == 0 { return none }
     redraws_left -= 1
     places = rng.sample(numbers(count), rng.between(1, most_put_back))
-    for place in places { tally.remove(printed.size + place, hands[place]) }
+    for place in places { tally.remove(printed_hands.size + place, hands[place]) }
     for place in places {
-      hands[place] = tally.draw(printed.size + place, hand_size, edit rng)
+      hands[place] = tally.draw(printed_hands.size + place, hand_size, edit rng)
     }
   }
 
   hands
 }
 
-// `holders` has, for each item, the positions of the hands in use that hold it.
+// `holders` has, for each item, the cards whose hands hold it.
 type Tally { holders: List<Set<Int>>, in_use: Set<Hand> }
 
-fn Tally.add(edit self, position: Int, hand: Hand) {
+fn Tally.add(edit self, card: Int, hand: Hand) {
   proved require is_set_of(hand, @holders.size)
   claim @holders.size == old @holders.size
 
   _ = @in_use.add(hand)
-  for item in hand { _ = @holders[item].add(position) }
+  for item in hand { _ = @holders[item].add(card) }
 }
 
-fn Tally.remove(edit self, position: Int, hand: Hand) {
+fn Tally.remove(edit self, card: Int, hand: Hand) {
   proved require is_set_of(hand, @holders.size)
   claim @holders.size == old @holders.size
 
   _ = @in_use.swap_remove(hand)
-  for item in hand { _ = @holders[item].swap_remove(position) }
+  for item in hand { _ = @holders[item].swap_remove(card) }
 }
 
 fn Tally.uses(self) -> List<Size> {
   claim result.size == @holders.size
 
-  @holders.map(positions => Size(positions.size))
+  @holders.map(cards => Size(cards.size))
 }
 
 fn Tally.is_even(self) -> Bool {
@@ -84,13 +84,13 @@ fn Tally.is_even(self) -> Bool {
 
 // Adds a hand of the least used items. If every layout of those is taken, it lets in the next item,
 // and so on.
-fn Tally.draw(edit self, position: Int, hand_size: Size, edit rng: Rng) -> Hand {
+fn Tally.draw(edit self, card: Int, hand_size: Size, edit rng: Rng) -> Hand {
   claim @holders.size == old @holders.size and is_hand(result, @holders.size, hand_size)
 
   items = least_used_first(@uses(), edit rng)
   for pool_size in hand_size..=items.size {
     hand = @free_hand(rng.sample(items[..pool_size], pool_size), hand_size) else continue
-    @add(position, hand)
+    @add(card, hand)
     return hand
   }
 

@@ -27,9 +27,9 @@ fn all_hands(item_count: Size, hand_size: Size) -> List<Hand> {
   List.filled_by(count, position => nth_arrangement(numbers(item_count), hand_size, position))
 }
 
-fn expect_new_and_even(printed: [Hand], added: [Hand], item_count: Size, count: Size) {
-  expect added.size == count and Set.of(printed + added).size == printed.size + count
-  expect gap(uses_of(printed + added, item_count)) <= 1
+fn expect_new_and_even(printed_hands: [Hand], added: [Hand], item_count: Size, count: Size) {
+  expect added.size == count and Set.of(printed_hands + added).size == printed_hands.size + count
+  expect gap(uses_of(printed_hands + added, item_count)) <= 1
 }
 
 test "hands are added to an even deal exactly when some choice keeps it even" {
@@ -37,12 +37,20 @@ test "hands are added to an even deal exactly when some choice keeps it even" {
   all = all_hands(item_count, hand_size)
   var rng = random.new(1)
   for size in 0..all.size {
-    printed = even_hands(item_count, hand_size, size, edit rng)
-    free = all.filter(hand => not printed.has(hand))
+    printed_hands = even_hands(item_count, hand_size, size, edit rng)
+    free = all.filter(hand => not printed_hands.has(hand))
     for count in 1..=free.size {
-      match more_hands(printed, item_count, hand_size, count, must_be_even: true, 2000, edit rng) {
-        some(added) => expect_new_and_even(printed, added, item_count, count)
-        none => expect not can_even_out(uses_of(printed, item_count), free, count)
+      match more_hands(
+        printed_hands,
+        item_count,
+        hand_size,
+        count,
+        must_be_even: true,
+        2000,
+        edit rng,
+      ) {
+        some(added) => expect_new_and_even(printed_hands, added, item_count, count)
+        none => expect not can_even_out(uses_of(printed_hands, item_count), free, count)
       }
     }
   }
@@ -63,19 +71,20 @@ test "one more hand may be impossible where two are not" {
 test "uneven hands get any number more, up to all that there are" (seed: Int) {
   var rng = random.new(seed)
   all = all_hands(5, 2)
-  printed = rng.sample(all, rng.between(2, 18))
-  if gap(uses_of(printed, 5)) <= 1 { return }
-  for count in 1..=all.size - printed.size {
-    added = more_hands(printed, 5, 2, count, must_be_even: false, 0, edit rng) else []
-    expect Set.of(printed + added).size == printed.size + count and added.all(hand => all.has(hand))
+  printed_hands = rng.sample(all, rng.between(2, 18))
+  if gap(uses_of(printed_hands, 5)) <= 1 { return }
+  for count in 1..=all.size - printed_hands.size {
+    added = more_hands(printed_hands, 5, 2, count, must_be_even: false, 0, edit rng) else []
+    expect Set.of(printed_hands + added).size == printed_hands.size + count
+      and added.all(hand => all.has(hand))
   }
 }
 
 test "uneven hands are evened out by the least used items" {
   var rng = random.new(each(1..=10))
-  printed: List<Hand> = [[0, 1], [0, 2], [1, 2]]
-  added = more_hands(printed, 6, 2, count: 3, must_be_even: false, 0, edit rng) else []
-  expect uses_of(printed + added, 6) == [2; 6]
+  printed_hands: List<Hand> = [[0, 1], [0, 2], [1, 2]]
+  added = more_hands(printed_hands, 6, 2, count: 3, must_be_even: false, 0, edit rng) else []
+  expect uses_of(printed_hands + added, 6) == [2; 6]
 }
 
 test "any of the least used items may be on any square" {

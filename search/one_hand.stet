@@ -17,7 +17,7 @@ const counts_per_step = 30
 // items. With `must_be_even`, it keeps an even use of them even. Returns none if there's no such
 // hand, or if it runs out of steps.
 pub fn find_hand(
-  printed: [Hand],
+  printed_hands: [Hand],
   item_count: Size,
   hand_size: Size,
   limit: Size,
@@ -26,22 +26,23 @@ pub fn find_hand(
   edit rng: Rng,
 ) -> Hand? {
   proved require 1 <= hand_size <= item_count
-  proved require every hand in printed { is_hand(hand, item_count, hand_size) }
+  proved require every hand in printed_hands { is_hand(hand, item_count, hand_size) }
   claim if result is some(hand) { is_hand(hand, item_count, hand_size) }
 
-  holders = index_of(printed, item_count)
+  holders = index_of(printed_hands, item_count)
   (pool, required) = choose_pool(use_counts(holders), hand_size, must_be_even, edit rng)
 
   // The hand needs enough items that aren't on each printed one, so it can only pass over so many.
   in_pool = Set.of(pool)
-  may_pass =
-    printed.map(hand => pool.size - hand.count(item => in_pool.has(item)) - (hand_size - limit))
+  may_pass = printed_hands.map(
+    hand => pool.size - hand.count(item => in_pool.has(item)) - (hand_size - limit)
+  )
 
-  zeros = List.filled(printed.size, Size(0))
+  zeros = List.filled(printed_hands.size, Size(0))
   var branches: List<Branch> = [Branch { next: 0, taken: [], shared: zeros, passed: zeros }]
-  steps = i128(max_trades) * counts_per_trade / (i128(printed.size) + counts_per_step)
+  steps = i128(max_trades) * counts_per_trade / (i128(printed_hands.size) + counts_per_step)
   for _ in 0..Int(min(steps, Int.max_value())) {
-    invariant every each in branches { is_branch(each, pool, printed.size) }
+    invariant every each in branches { is_branch(each, pool, printed_hands.size) }
 
     branch = try branches.pop()
     if branch.taken.size == hand_size { return rng.sample(branch.taken, hand_size) }
@@ -50,7 +51,7 @@ pub fn find_hand(
     passes = next - branch.taken.size
     if branch.next >= required and pool.size - passes >= hand_size {
       passed = count_again(branch.passed, holders[item], branch.next)
-      if every hand, most in may_pass { passes - passed[hand] <= most } {
+      if every card, most in may_pass { passes - passed[card] <= most } {
         branches.push(Branch { ..branch, next, passed })
       }
     }

@@ -24,13 +24,13 @@ const most_moves = 4
 // those that leave the fewest new cards with none. Hands that were all different still are.
 pub fn spare_printed(
   hands: [Hand],
-  printed: Size,
+  printed_count: Size,
   item_count: Size,
   shapes: [Shape],
   overlap: Int,
   edit rng: Rng,
 ) -> List<Hand> {
-  proved require printed < hands.size and shapes.size > 0
+  proved require printed_count < hands.size and shapes.size > 0
   proved require every hand in hands { is_hand(hand, item_count, hands[0].size) }
   proved require every shape in shapes { is_shape(shape, hands[0].size) }
   claim result.size == hands.size
@@ -40,36 +40,37 @@ pub fn spare_printed(
   if shapes.all(shape => shape.size >= item_count) { return hands }
 
   var search = Search {
-    market: Market(hands, item_count, printed),
+    market: Market(hands, item_count, printed_count),
     in_use: Set.of(hands),
-    damage: Damage(hands, printed, shapes),
+    damage: Damage(hands, printed_count, shapes),
     overlap,
   }
 
-  var best = copy hands[printed..]
+  var best = copy hands[printed_count..]
   var least = search.damage.counts()
   var tries_left: Size = tries_per_gain
   reads_per_try = (i128(shapes.size) + hands[0].size) * hands.size
   for _ in 0..Int(max_reads / reads_per_try) {
-    invariant have_same_sizes(search.market.hands, hands) and best.size == hands.size - printed
+    invariant have_same_sizes(search.market.hands, hands)
+      and best.size == hands.size - printed_count
     invariant every hand in best { is_hand(hand, item_count, hands[0].size) }
 
     if least == (0, 0) or tries_left == 0 { break }
     tries_left -= 1
     search.try_step(edit rng)
     if search.damage.counts() < least {
-      best = copy search.market.hands[printed..]
+      best = copy search.market.hands[printed_count..]
       least = search.damage.counts()
       tries_left = tries_per_gain
     }
   }
 
-  hands[..printed] + best
+  hands[..printed_count] + best
 }
 
 // No new hand comes to share more than `overlap` with another.
 type Search { market: Market, in_use: Set<Hand>, damage: Damage, overlap: Int }
-  claim @market.printed < @market.hands.size and @damage.spoiled.size == @market.hands.size
+  claim @market.printed_count < @market.hands.size and @damage.spoiled.size == @market.hands.size
   claim every hand in @market.hands {
     every shape in @damage.shapes { is_shape(shape, hand.size) }
   }
@@ -124,7 +125,7 @@ fn Search.pick_move(self, edit rng: Rng) -> List<Switch> {
   if hand.has(second) or holders[second].size < holders[first].size { return [switch] }
 
   partners = holders[second].filter(
-    other => other >= @market.printed and not @market.hands[other].has(first)
+    other => other >= @market.printed_count and not @market.hands[other].has(first)
   )
   partner = rng.choice(partners) else return []
   [switch, Switch { ..switch, card: partner }]
@@ -135,7 +136,7 @@ fn Search.pick_card(self, edit rng: Rng) -> Size {
   claim result < @market.hands.size
 
   if rng.chance(0.5) and @damage.pick_spoiler(edit rng) is some(card) { return card }
-  rng.between(@market.printed, @market.hands.size - 1)
+  rng.between(@market.printed_count, @market.hands.size - 1)
 }
 
 // Says whether these cards differ from each other and from those in use, and share few enough
@@ -182,7 +183,7 @@ spec fn Search.can_make(self, switches: [Switch]) -> Bool {
 }
 
 spec fn Search.has_sizes_of(self, other: Search) -> Bool {
-  @market.printed == other.market.printed
+  @market.printed_count == other.market.printed_count
     and @market.holders.size == other.market.holders.size
     and have_same_sizes(@market.hands, other.market.hands)
 }

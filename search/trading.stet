@@ -34,21 +34,21 @@ pub fn overlap_floor(item_count: Size, hand_size: Size, hand_count: Size) -> Int
 // Lowers the largest overlap by one at a time, until it's at the goal or `max_trades` tries haven't
 // lowered it. Returns the best hands that it reached. Hands that were all different still are.
 //
-// The first `printed` hands never change, and what they share among themselves doesn't count.
+// The first `printed_count` hands never change, and what they share among themselves doesn't count.
 pub fn lower_overlap(
   take hands: List<Hand>,
   item_count: Size,
   goal: Int,
   max_trades: Size,
   edit rng: Rng,
-  printed: Size = 0,
+  printed_count: Size = 0,
   any_item: Bool = false,
 ) -> List<Hand> {
   proved require goal >= 0 and every hand in hands { is_hand(hand, item_count, hands[0].size) }
   claim every hand in result { is_hand(hand, item_count, (old hands)[0].size) }
   claim result.size == old hands.size
 
-  var market = Market(hands, item_count, printed, any_item)
+  var market = Market(hands, item_count, printed_count, any_item)
   for limit in reverse goal..market.largest_overlap() {
     invariant have_same_sizes(hands, old hands)
       and every hand in hands { is_set_of(hand, item_count) }
@@ -60,20 +60,20 @@ pub fn lower_overlap(
   hands
 }
 
-// `holders` has, for each item, the positions of the hands that hold it. An item is only exchanged
+// `holders` has, for each item, the cards whose hands hold it. An item is only exchanged
 // for a less used one, so that none falls below `fewest_uses`, unless `any_item` is set.
 pub type Market {
   pub readonly hands: List<Hand>,
   pub readonly holders: List<List<Size>>,
-  pub readonly printed: Size,
+  pub readonly printed_count: Size,
   fewest_uses: Size,
   any_item: Bool,
 }
   claim is_index_of(@holders, @hands)
   claim every hand in @hands { hand.size == @hands[0].size }
 
-// One side of a trade. `shared` counts the items that its hand shares with each other hand.
-pub type Trader { hand: Size, pub readonly shared: List<Int> }
+// One side of a trade. `shared` counts the items that its card's hand shares with each other hand.
+pub type Trader { card: Size, pub readonly shared: List<Int> }
 
 // An item to give, and how much giving it would add to the overlaps that are beyond the limit.
 type Offer { item: Size, cost: Int }
@@ -81,7 +81,7 @@ type Offer { item: Size, cost: Int }
 pub fn Market.new(
   hands: [Hand],
   item_count: Size,
-  printed: Size,
+  printed_count: Size,
   any_item: Bool = false,
 ) -> Market {
   proved require every hand in hands { is_hand(hand, item_count, hands[0].size) }
@@ -89,15 +89,15 @@ pub fn Market.new(
 
   holders = index_of(hands, item_count)
   fewest_uses = use_counts(holders).min() else 0
-  Market { hands, holders, printed, fewest_uses, any_item }
+  Market { hands, holders, printed_count, fewest_uses, any_item }
 }
 
-pub fn Market.trader(self, hand: Size) -> Trader {
-  proved require hand < @hands.size
-  claim result.hand == hand and result.shared[hand] == 0 and @has_trader(result, 0)
+pub fn Market.trader(self, card: Size) -> Trader {
+  proved require card < @hands.size
+  claim result.card == card and result.shared[card] == 0 and @has_trader(result, 0)
 
   var shared = List.filled(@hands.size, 0)
-  for done, item in @hands[hand] {
+  for done, item in @hands[card] {
     for at, holder in @holders[item] {
       invariant shared.size == @hands.size and every other, count in shared {
         0 <= count <= done + Int(@holders[item][..at].has(other))
@@ -107,15 +107,15 @@ pub fn Market.trader(self, hand: Size) -> Trader {
     }
   }
 
-  shared[hand] = 0
-  Trader { hand, shared }
+  shared[card] = 0
+  Trader { card, shared }
 }
 
 pub fn Trader.exceeds(self, limit: Int) -> Bool { @shared.any(count => count > limit) }
 
 pub fn Market.largest_overlap(self) -> Int {
-  unprinted = numbers(@hands.size).filter(hand => hand >= @printed)
-  unprinted.filter_map(hand => @trader(hand).shared.max()).max() else 0
+  unprinted = numbers(@hands.size).filter(card => card >= @printed_count)
+  unprinted.filter_map(card => @trader(card).shared.max()).max() else 0
 }
 
 // Trades until no two hands share more than the limit. Returns false if it runs out of tries.
@@ -125,34 +125,35 @@ pub fn Market.reach(edit self, limit: Int, max_trades: Size, edit rng: Rng) -> B
 
   // Of any two hands that share too much, at least one is waiting here.
   var waiting = Deque<Size>(), is_waiting = List.filled(@hands.size, true), trades_left = max_trades
-  for hand in @printed..@hands.size { waiting.push_back(hand) }
+  for card in @printed_count..@hands.size { waiting.push_back(card) }
 
-  while waiting.pop_front() is some(hand) {
+  while waiting.pop_front() is some(card) {
     invariant @holders.size == old @holders.size and have_same_sizes(@hands, old @hands)
-    invariant is_waiting.size == @hands.size and @printed == old @printed
-    invariant every each in waiting { @printed <= each < @hands.size }
+    invariant is_waiting.size == @hands.size and @printed_count == old @printed_count
+    invariant every each in waiting { @printed_count <= each < @hands.size }
     decreases 2 * trades_left + waiting.size
 
-    is_waiting[hand] = false
-    var first = @trader(hand)
+    is_waiting[card] = false
+    var first = @trader(card)
     if not first.exceeds(limit) { continue }
     if trades_left == 0 { return false }
     trades_left -= 1
 
-    unprinted = @hands.size - @printed
-    if @printed > 0 and (unprinted == 1 or rng.chance(0.5)) {
+    unprinted = @hands.size - @printed_count
+    if @printed_count > 0 and (unprinted == 1 or rng.chance(0.5)) {
       @try_exchange(first, limit, edit rng)
-      is_waiting[hand] = true
-      waiting.push_back(hand)
+      is_waiting[card] = true
+      waiting.push_back(card)
       continue
     }
 
-    var second = @trader(@printed + (hand - @printed + rng.between(1, unprinted - 1)) % unprinted)
+    var second =
+      @trader(@printed_count + (card - @printed_count + rng.between(1, unprinted - 1)) % unprinted)
     @try_trade(edit first, edit second, limit, edit rng)
     for trader in [first, second] {
-      if trader.exceeds(limit) and not is_waiting[trader.hand] {
-        is_waiting[trader.hand] = true
-        waiting.push_back(trader.hand)
+      if trader.exceeds(limit) and not is_waiting[trader.card] {
+        is_waiting[trader.card] = true
+        waiting.push_back(trader.card)
       }
     }
   }
@@ -167,14 +168,16 @@ fn Market.goes_blind(self, edit rng: Rng) -> Bool { rng.chance(1.0 / F64(@hands.
 // Each side gives the item that helps most, and the trade is undone if it does harm overall.
 fn Market.try_trade(edit self, edit first: Trader, edit second: Trader, limit: Int, edit rng: Rng) {
   proved require @has_trader(first, 0) and @has_trader(second, 0)
-  claim first.hand == old first.hand and second.hand == old second.hand and @printed == old @printed
+  claim first.card == old first.card
+    and second.card == old second.card
+    and @printed_count == old @printed_count
   claim @holders.size == old @holders.size and have_same_sizes(@hands, old @hands)
 
-  var first_only = @items_to_offer(first.hand, second.hand)
-  var second_only = @items_to_offer(second.hand, first.hand)
+  var first_only = @items_to_offer(first.card, second.card)
+  var second_only = @items_to_offer(second.card, first.card)
   if first_only.is_empty() { return }
 
-  proof differ_both_ways(@hands[first.hand], @hands[second.hand])
+  proof differ_both_ways(@hands[first.card], @hands[second.card])
   is_blind = @goes_blind(edit rng)
   if is_blind {
     first_only = rng.sample(first_only, 1)
@@ -190,33 +193,33 @@ fn Market.try_trade(edit self, edit first: Trader, edit second: Trader, limit: I
   }
 
   @shift_sharing(taken.item, edit second, edit first)
-  @swap_items(first.hand, given.item, second.hand, taken.item)
+  @swap_items(first.card, given.item, second.card, taken.item)
 }
 
 // Gives up the item that helps most for the spare one that harms least, unless that does harm
 // overall.
 fn Market.try_exchange(edit self, trader: Trader, limit: Int, edit rng: Rng) {
   proved require @has_trader(trader, 0)
-  claim @printed == old @printed
+  claim @printed_count == old @printed_count
   claim @holders.size == old @holders.size and have_same_sizes(@hands, old @hands)
 
   is_blind = @goes_blind(edit rng)
-  choices = if is_blind { 1 } else { @hands[trader.hand].size }
+  choices = if is_blind { 1 } else { @hands[trader.card].size }
   common = rng.sample(
-    @hands[trader.hand].filter(item => @any_item or @holders[item].size > @fewest_uses),
+    @hands[trader.card].filter(item => @any_item or @holders[item].size > @fewest_uses),
     choices,
   )
-  prove every item in common { @hands[trader.hand].has(item) and item < @holders.size }
+  prove every item in common { @hands[trader.card].has(item) and item < @holders.size }
   is_over = trader.shared.map(count => count > limit)
   given = common.max_by(item => @count_holders(item, is_over)) else return
 
   // Once that item is gone, these hands can't share another.
   var is_full = trader.shared.map(count => count >= limit)
   for holder in @holders[given] { is_full[holder] = is_over[holder] }
-  spare = @spare_items(trader.hand, given, choices, edit rng)
+  spare = @spare_items(trader.card, given, choices, edit rng)
   taken = spare.min_by(item => @count_holders(item, is_full)) else return
   if @count_holders(taken, is_full) > @count_holders(given, is_over) and not is_blind { return }
-  @replace_item(trader.hand, given, taken)
+  @replace_item(trader.card, given, taken)
 }
 
 fn Market.count_holders(self, item: Size, is_counted: [Bool]) -> Size {
@@ -225,34 +228,34 @@ fn Market.count_holders(self, item: Size, is_counted: [Bool]) -> Size {
   @holders[item].count(holder => is_counted[holder])
 }
 
-pub fn Market.replace_item(edit self, hand: Size, given: Size, taken: Size) {
-  proved require hand < @hands.size and @hands[hand].has(given)
-  proved require taken < @holders.size and not @hands[hand].has(taken)
+pub fn Market.replace_item(edit self, card: Size, given: Size, taken: Size) {
+  proved require card < @hands.size and @hands[card].has(given)
+  proved require taken < @holders.size and not @hands[card].has(taken)
   claim @holders.size == old @holders.size and have_same_sizes(@hands, old @hands)
 
-  substitute(edit @hands[hand], given, taken)
-  @holders[given].retain(holder => holder != hand)
-  @holders[taken].push(hand)
+  substitute(edit @hands[card], given, taken)
+  @holders[given].retain(holder => holder != card)
+  @holders[taken].push(card)
 }
 
 // Gives a hand each of two items on the square where it has the other, if it does.
-pub fn Market.switch_items(edit self, hand: Size, first: Size, second: Size) {
-  proved require hand < @hands.size and max(first, second) < @holders.size
+pub fn Market.switch_items(edit self, card: Size, first: Size, second: Size) {
+  proved require card < @hands.size and max(first, second) < @holders.size
   claim @holders.size == old @holders.size and have_same_sizes(@hands, old @hands)
 
-  match (@hands[hand].find(first), @hands[hand].find(second)) {
-    (some(a), some(b)) => @hands[hand].swap(a, b)
-    (some(_), none) => @replace_item(hand, first, second)
-    (none, some(_)) => @replace_item(hand, second, first)
+  match (@hands[card].find(first), @hands[card].find(second)) {
+    (some(a), some(b)) => @hands[card].swap(a, b)
+    (some(_), none) => @replace_item(card, first, second)
+    (none, some(_)) => @replace_item(card, second, first)
     (none, none) => {}
   }
 }
 
 // Returns up to `count` items that the hand lacks, and could take for the given one. There may be
 // far too many to weigh them all, so it starts from a random one.
-fn Market.spare_items(self, hand: Size, given: Size, count: Size, edit rng: Rng) -> List<Size> {
+fn Market.spare_items(self, card: Size, given: Size, count: Size, edit rng: Rng) -> List<Size> {
   proved require given < @holders.size
-  claim every item in result { item < @holders.size and not @holders[item].has(hand) }
+  claim every item in result { item < @holders.size and not @holders[item].has(card) }
 
   var spare = List<Size>()
   start = rng.below(@holders.size)
@@ -260,7 +263,7 @@ fn Market.spare_items(self, hand: Size, given: Size, count: Size, edit rng: Rng)
     if spare.size == count { break }
     item = (start + step) % @holders.size
     is_spare = @any_item or @holders[item].size < @holders[given].size
-    if is_spare and not @holders[item].has(hand) { spare.push(item) }
+    if is_spare and not @holders[item].has(card) { spare.push(item) }
   }
 
   spare
@@ -268,11 +271,11 @@ fn Market.spare_items(self, hand: Size, given: Size, count: Size, edit rng: Rng)
 
 // Returns the items of one hand that the other lacks. To search the other hand for each would take
 // the square of a hand's size.
-fn Market.items_to_offer(self, hand: Size, other: Size) -> List<Size> {
-  proved require hand < @hands.size and other < @hands.size
-  claim result == @hands[hand].filter(item => not @hands[other].has(item))
+fn Market.items_to_offer(self, card: Size, other: Size) -> List<Size> {
+  proved require card < @hands.size and other < @hands.size
+  claim result == @hands[card].filter(item => not @hands[other].has(item))
 
-  @hands[hand].filter(item => not @holders[item].has(other))
+  @hands[card].filter(item => not @holders[item].has(other))
 }
 
 fn Market.swap_items(edit self, first: Size, given: Size, second: Size, taken: Size) {
@@ -314,7 +317,7 @@ fn Market.cost_of_giving(self, item: Size, giver: Trader, receiver: Trader, limi
   proof pigeonhole_in_range(@holders[item], holder => holder, 0, @hands.size)
   var cost = 0
   for holder in @holders[item] {
-    if holder != giver.hand {
+    if holder != giver.card {
       cost += Int(receiver.shared[holder] >= limit) - Int(giver.shared[holder] > limit)
     }
   }
@@ -333,7 +336,7 @@ fn Market.shift_sharing(self, item: Size, edit giver: Trader, edit receiver: Tra
         and receiver.shared[later] == (old receiver).shared[later]
     }
 
-    if holder != giver.hand and holder != receiver.hand {
+    if holder != giver.card and holder != receiver.card {
       giver.shared[holder] -= 1
       receiver.shared[holder] += 1
     }
@@ -352,14 +355,14 @@ fn substitute(edit values: List<Size>, from: Size, to: Size) {
 
 // The trader has a count for each hand, from 0 to a hand's size, give or take `slack`.
 spec fn Market.has_trader(self, trader: Trader, slack: Int) -> Bool {
-  trader.hand < @hands.size
+  trader.card < @hands.size
     and trader.shared.size == @hands.size
-    and every count in trader.shared { -slack <= count <= @hands[trader.hand].size + slack }
+    and every count in trader.shared { -slack <= count <= @hands[trader.card].size + slack }
 }
 
 // No count has changed by more than one.
 spec fn Trader.has_shifted(self, before: Trader) -> Bool {
-  @hand == before.hand
+  @card == before.card
     and @shared.size == before.shared.size
     and every at, count in @shared { before.shared[at] - 1 <= count <= before.shared[at] + 1 }
 }

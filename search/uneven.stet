@@ -16,27 +16,28 @@ const most_fresh_starts = 50
 // more than `allowed`, or else as few as the search can manage. It gives up as few as it can.
 pub fn put_overlap_first(
   hands: [Hand],
-  printed: Size,
+  printed_count: Size,
   item_count: Size,
   allowed: Int,
   max_trades: Size,
   edit rng: Rng,
 ) -> List<Hand> {
-  proved require allowed >= 0 and printed < hands.size
+  proved require allowed >= 0 and printed_count < hands.size
   proved require every hand in hands { is_hand(hand, item_count, hands[0].size) }
   claim result.size == hands.size
   claim every hand in result { is_hand(hand, item_count, hands[0].size) }
 
-  lowered = lower_overlap(hands, item_count, allowed, max_trades, edit rng, printed, any_item: true)
+  lowered =
+    lower_overlap(hands, item_count, allowed, max_trades, edit rng, printed_count, any_item: true)
   if lowered == hands { return lowered }
-  var best = Market(lowered, item_count, printed)
+  var best = Market(lowered, item_count, printed_count)
   limit = max(allowed, best.largest_overlap())
   favor_least_used(edit best, limit, max_trades, edit rng)
 
   for _ in 0..min(most_fresh_starts, max_trades / hands.size) {
     invariant best.holders.size == item_count and have_same_sizes(best.hands, hands)
 
-    var market = Market(hands, item_count, printed, any_item: true)
+    var market = Market(hands, item_count, printed_count, any_item: true)
     if not market.reach(limit, max_trades / most_fresh_starts, edit rng) { continue }
     favor_least_used(edit market, limit, max_trades, edit rng)
     if unevenness(market) < unevenness(best) { best = market }
@@ -56,31 +57,35 @@ fn favor_least_used(edit market: Market, limit: Int, max_passes: Size, edit rng:
   // One hand's exchange can make room for another's.
   for _ in 0..max_passes {
     before = unevenness(market)
-    for hand in market.printed..market.hands.size { refill(edit market, hand, limit, edit rng) }
+    for card in market.printed_count..market.hands.size {
+      refill(edit market, card, limit, edit rng)
+    }
+
     if unevenness(market) == before { return }
   }
 }
 
-fn refill(edit market: Market, hand: Size, limit: Int, edit rng: Rng) {
-  proved require hand < market.hands.size
-  claim market.holders.size == old market.holders.size and market.printed == old market.printed
+fn refill(edit market: Market, card: Size, limit: Int, edit rng: Rng) {
+  proved require card < market.hands.size
+  claim market.holders.size == old market.holders.size
+    and market.printed_count == old market.printed_count
   claim have_same_sizes(market.hands, old market.hands)
 
   items = least_used_first(use_counts(market.holders), edit rng)
-  var trader = market.trader(hand)
+  var trader = market.trader(card)
   for taken in items {
     invariant trader.shared.size == market.hands.size
 
-    if market.hands[hand].has(taken) { continue }
+    if market.hands[card].has(taken) { continue }
     more_used =
-      market.hands[hand].filter(item => market.holders[item].size > market.holders[taken].size + 1)
+      market.hands[card].filter(item => market.holders[item].size > market.holders[taken].size + 1)
     if more_used.is_empty() { return }
 
     // A hand that can't share another item has to lose one in the exchange.
     full = market.holders[taken].filter(holder => trader.shared[holder] >= limit)
     fitting = more_used.filter(item => full.all(holder => market.hands[holder].has(item)))
     given = fitting.max_by(item => market.holders[item].size) else continue
-    market.replace_item(hand, given, taken)
-    trader = market.trader(hand)
+    market.replace_item(card, given, taken)
+    trader = market.trader(card)
   }
 }
