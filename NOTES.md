@@ -25,7 +25,7 @@ None.
 - Any other fault in my own cards is named before their overlap. Fewer than two cards have an overlap of 0, so a limit below 0 is always refused.
 - Cards can be added to a deck that has none.
 - Adding cards doesn't fail because a new card can't win alone, or because an old one no longer can.
-- To spare a printed card's chance, a new card may get other items as well as another layout. It never gets more overlap for that, even where the limit has room, or more used items.
+- To protect a printed card's chance, a new card may get other items as well as another layout. It never gets more overlap for that, even where the limit has room, or more used items.
 - If cards added to an uneven deck with no limit have to raise its overlap, they favor the least used items as far as the new overlap allows.
 - An item that's listed twice is refused, and not merged. Items are compared exactly, so "Cat" and "cat" are two items.
 - A pattern is refused if it has only free squares, or was made for a grid of another size.

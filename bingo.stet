@@ -31,7 +31,7 @@ import ./search/hands { even_hands }
 import ./search/lines { lines_of, winner_has_usable_line }
 import ./search/prize_calls { find_prize_calls }
 import ./search/prize_limits { openings_of }
-import ./search/trading { lower_overlap }
+import ./search/trading { Market, lower_overlap }
 
 pub type Grid = game_grid.Grid
 pub type Place = game_grid.Place
@@ -125,7 +125,7 @@ pub fn deal<Item: Key + Copy + Owned>(
   if goal < floor { fail DealError.overlap_impossible(floor) }
 
   var hands = even_hands(items.size, grid.items_per_card(), card_count, edit rng)
-  hands = lower_overlap(hands, items.size, goal, max_trades, edit rng)
+  hands = lower_overlap(Market(hands, items.size), goal, max_trades, edit rng)
   draft = Draft(empty, hands, card_count)
   if max_overlap is some(limit) and draft.deck.overlap > limit {
     fail DealError.overlap_not_reached(draft.deck.overlap)

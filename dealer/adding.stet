@@ -8,7 +8,7 @@ import ../game/deck { Deck }
 import ../search/hands { Hand }
 import ../search/more_hands { more_hands }
 import ../search/one_hand { find_hand, most_shared }
-import ../search/trading { lower_overlap }
+import ../search/trading { Market, lower_overlap }
 import ../search/uneven { put_overlap_first }
 import ./draft { are_hands_for, hands_of }
 
@@ -36,7 +36,7 @@ pub fn choose_added_hands<Item: Key + Copy + Owned>(
 
   // Their overlap is lowered, at no cost in even use.
   goal = printed.max_overlap else floor
-  hands = lower_overlap(hands, item_count, goal, max_trades, edit rng, printed_count)
+  hands = lower_overlap(Market(hands, item_count, printed_count), goal, max_trades, edit rng)
 
   // In an uneven deck, it's lowered further at the cost of some of the least used items.
   if not is_even {

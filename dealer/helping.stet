@@ -7,7 +7,7 @@ import ../game/deck { Deck }
 import ../game/lone_win { can_win_alone }
 import ../search/arranging { arrange }
 import ../search/chances { cards_without_chance }
-import ../search/sparing { spare_printed }
+import ../search/protecting { protect_chances }
 import ./draft { Draft, grows_from, keeps_even_use, shapes_of }
 
 // Returns the draft with other items or layouts on its new cards, if those take a printed card's
@@ -28,7 +28,7 @@ pub fn protect_printed<Item: Key + Copy + Owned>(
 
   if not adds_unlucky_cards(draft.deck, printed) { return draft }
   var own_rng = branch_off(rng)
-  hands = spare_printed(
+  hands = protect_chances(
     draft.hands,
     printed.cards.size,
     printed.items.size,

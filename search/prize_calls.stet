@@ -168,7 +168,7 @@ fn force_call(
   dropped
 }
 
-// Picks a call that the short opening can spare, if there is one.
+// Picks a call that the short opening can do without, if there is one.
 fn call_to_drop(obstacle: [Size], short: Opening, edit rng: Rng) -> Size? {
   proved require every item in obstacle { item < short.item_count }
   claim if result is some(item) { item < short.item_count }

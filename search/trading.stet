@@ -1,6 +1,6 @@
 // Lowers the overlap between hands by trading items, one for one, which leaves each item's use as
 // it was. Hands that join printed ones have few others to trade with, so they also exchange items
-// for spare ones, which are less used unless the caller lets them take any item.
+// for spare ones, which are any that the hand lacks and that its market's `Exchange` allows.
 
 must not panic
 
@@ -31,26 +31,24 @@ pub fn overlap_floor(item_count: Size, hand_size: Size, hand_count: Size) -> Int
   Int((sharing + pairs - 1) / pairs)
 }
 
-// Lowers the largest overlap by one at a time, until it's at the goal or `max_trades` tries haven't
-// lowered it. Returns the best hands that it reached. Hands that were all different still are.
-//
-// The first `printed_count` hands never change, and what they share among themselves doesn't count.
+// Lowers the market's largest overlap by one at a time, until it's at the goal or `max_trades`
+// tries haven't lowered it. Returns the best hands that it reached. Hands that were all different
+// still are. Whether that may cost even use is up to the market's `Exchange`.
 pub fn lower_overlap(
-  take hands: List<Hand>,
-  item_count: Size,
+  take market: Market,
   goal: Int,
   max_trades: Size,
   edit rng: Rng,
-  printed_count: Size = 0,
-  any_item: Bool = false,
 ) -> List<Hand> {
-  proved require goal >= 0 and every hand in hands { is_hand(hand, item_count, hands[0].size) }
-  claim every hand in result { is_hand(hand, item_count, (old hands)[0].size) }
-  claim result.size == old hands.size
+  spec item_count = old market.holders.size
 
-  var market = Market(hands, item_count, printed_count, any_item)
+  proved require goal >= 0
+  claim have_same_sizes(result, old market.hands)
+  claim every hand in result { is_set_of(hand, item_count) }
+
+  var hands = copy market.hands
   for limit in reverse goal..market.largest_overlap() {
-    invariant have_same_sizes(hands, old hands)
+    invariant have_same_sizes(hands, old market.hands)
       and every hand in hands { is_set_of(hand, item_count) }
 
     if not market.reach(limit, max_trades, edit rng) { break }
@@ -60,14 +58,21 @@ pub fn lower_overlap(
   hands
 }
 
-// `holders` has, for each item, the cards whose hands hold it. An item is only exchanged
-// for a less used one, so that none falls below `fewest_uses`, unless `any_item` is set.
+// What a new hand may exchange one of its items for.
+// - `less_used` never makes the use of items less even. No item falls below the fewest uses that
+//   any had at the start.
+// - `any_item` can reach a lower overlap, but at the cost of even use, so it's for uneven decks.
+pub type Exchange = less_used | any_item
+
+// `holders` has, for each item, the cards whose hands hold it. The first `printed_count` hands
+// never change, and what they share among themselves doesn't count. If there are none, hands only
+// trade.
 pub type Market {
   pub readonly hands: List<Hand>,
   pub readonly holders: List<List<Size>>,
   pub readonly printed_count: Size,
   fewest_uses: Size,
-  any_item: Bool,
+  exchange: Exchange,
 }
   claim is_index_of(@holders, @hands)
   claim every hand in @hands { hand.size == @hands[0].size }
@@ -79,17 +84,17 @@ pub type Trader { card: Size, pub readonly shared: List<Int> }
 type Offer { item: Size, cost: Int }
 
 pub fn Market.new(
-  hands: [Hand],
+  take hands: List<Hand>,
   item_count: Size,
-  printed_count: Size,
-  any_item: Bool = false,
+  printed_count: Size = 0,
+  exchange: Exchange = :less_used,
 ) -> Market {
   proved require every hand in hands { is_hand(hand, item_count, hands[0].size) }
-  claim result.hands == hands and result.holders.size == item_count
+  claim result.hands == old hands and result.holders.size == item_count
 
   holders = index_of(hands, item_count)
   fewest_uses = use_counts(holders).min() else 0
-  Market { hands, holders, printed_count, fewest_uses, any_item }
+  Market { hands, holders, printed_count, fewest_uses, exchange }
 }
 
 pub fn Market.trader(self, card: Size) -> Trader {
@@ -205,10 +210,7 @@ fn Market.try_exchange(edit self, trader: Trader, limit: Int, edit rng: Rng) {
 
   is_blind = @goes_blind(edit rng)
   choices = if is_blind { 1 } else { @hands[trader.card].size }
-  common = rng.sample(
-    @hands[trader.card].filter(item => @any_item or @holders[item].size > @fewest_uses),
-    choices,
-  )
+  common = rng.sample(@hands[trader.card].filter(item => @may_give(item)), choices)
   prove every item in common { @hands[trader.card].has(item) and item < @holders.size }
   is_over = trader.shared.map(count => count > limit)
   given = common.max_by(item => @count_holders(item, is_over)) else return
@@ -220,6 +222,24 @@ fn Market.try_exchange(edit self, trader: Trader, limit: Int, edit rng: Rng) {
   taken = spare.min_by(item => @count_holders(item, is_full)) else return
   if @count_holders(taken, is_full) > @count_holders(given, is_over) and not is_blind { return }
   @replace_item(trader.card, given, taken)
+}
+
+fn Market.may_give(self, item: Size) -> Bool {
+  proved require item < @holders.size
+
+  match @exchange {
+    :less_used => @holders[item].size > @fewest_uses
+    :any_item => true
+  }
+}
+
+fn Market.may_take(self, item: Size, given: Size) -> Bool {
+  proved require item < @holders.size and given < @holders.size
+
+  match @exchange {
+    :less_used => @holders[item].size < @holders[given].size
+    :any_item => true
+  }
 }
 
 fn Market.count_holders(self, item: Size, is_counted: [Bool]) -> Size {
@@ -262,8 +282,7 @@ fn Market.spare_items(self, card: Size, given: Size, count: Size, edit rng: Rng)
   for step in 0..@holders.size {
     if spare.size == count { break }
     item = (start + step) % @holders.size
-    is_spare = @any_item or @holders[item].size < @holders[given].size
-    if is_spare and not @holders[item].has(card) { spare.push(item) }
+    if @may_take(item, given) and not @holders[item].has(card) { spare.push(item) }
   }
 
   spare

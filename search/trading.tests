@@ -23,7 +23,7 @@ test "trading keeps each item's use, and never makes the overlap worse" (seed: I
   var rng = random.new(seed)
   item_count = rng.between(5, 20)
   before = even_hands(item_count, rng.between(2, 5), rng.between(2, 12), edit rng)
-  after = lower_overlap(before, item_count, 0, 20, edit rng)
+  after = lower_overlap(Market(before, item_count), 0, 20, edit rng)
   expect after.flat_map(hand => hand).sorted() == before.flat_map(hand => hand).sorted()
   expect after.all(hand => Set.of(hand).size == before[0].size)
   expect Set.of(after).size == before.size
@@ -35,5 +35,5 @@ test "it finds perfect designs of a small size" {
   (item_count, hand_size, hand_count) = each((7, 3, 7), (9, 3, 12), (13, 4, 13), (15, 3, 35))
   var rng = random.new(each(1..=3))
   hands = even_hands(item_count, hand_size, hand_count, edit rng)
-  expect shared_counts(lower_overlap(hands, item_count, 1, 20_000, edit rng)).max() == 1
+  expect shared_counts(lower_overlap(Market(hands, item_count), 1, 20_000, edit rng)).max() == 1
 }

@@ -27,8 +27,12 @@ pub fn put_overlap_first(
   claim result.size == hands.size
   claim every hand in result { is_hand(hand, item_count, hands[0].size) }
 
-  lowered =
-    lower_overlap(hands, item_count, allowed, max_trades, edit rng, printed_count, any_item: true)
+  lowered = lower_overlap(
+    Market(hands, item_count, printed_count, :any_item),
+    allowed,
+    max_trades,
+    edit rng,
+  )
   if lowered == hands { return lowered }
   var best = Market(lowered, item_count, printed_count)
   limit = max(allowed, best.largest_overlap())
@@ -37,7 +41,7 @@ pub fn put_overlap_first(
   for _ in 0..min(most_fresh_starts, max_trades / hands.size) {
     invariant best.holders.size == item_count and have_same_sizes(best.hands, hands)
 
-    var market = Market(hands, item_count, printed_count, any_item: true)
+    var market = Market(hands, item_count, printed_count, :any_item)
     if not market.reach(limit, max_trades / most_fresh_starts, edit rng) { continue }
     favor_least_used(edit market, limit, max_trades, edit rng)
     if unevenness(market) < unevenness(best) { best = market }

@@ -1,4 +1,4 @@
-// Changes new hands so that they spare the printed cards' chances to win alone, at no cost in
+// Changes new hands to protect the printed cards' chances to win alone, at no cost in
 // overlap or in even use.
 
 must not panic
@@ -10,7 +10,7 @@ import ./hands { Hand }
 import ./sets { is_hand }
 import ./trading { Market, have_same_sizes }
 
-// Not every chance can be spared, so the search stops once it has ceased to gain. A try compares a
+// Not every chance can be kept, so the search stops once it has ceased to gain. A try compares a
 // card's lines and items with every other card's, so a large game gets fewer tries.
 const tries_per_gain = 10_000
 const max_reads = 500_000_000
@@ -22,7 +22,7 @@ const most_moves = 4
 
 // Returns the best hands that it finds: those that take the fewest printed cards' chances, and then
 // those that leave the fewest new cards with none. Hands that were all different still are.
-pub fn spare_printed(
+pub fn protect_chances(
   hands: [Hand],
   printed_count: Size,
   item_count: Size,
@@ -39,7 +39,7 @@ pub fn spare_printed(
   // If every card needs every item, no move changes anything.
   if shapes.all(shape => shape.size >= item_count) { return hands }
 
-  var search = Search {
+  var protector = Protector {
     market: Market(hands, item_count, printed_count),
     in_use: Set.of(hands),
     damage: Damage(hands, printed_count, shapes),
@@ -47,20 +47,20 @@ pub fn spare_printed(
   }
 
   var best = copy hands[printed_count..]
-  var least = search.damage.counts()
+  var least = protector.damage.counts()
   var tries_left: Size = tries_per_gain
   reads_per_try = (i128(shapes.size) + hands[0].size) * hands.size
   for _ in 0..Int(max_reads / reads_per_try) {
-    invariant have_same_sizes(search.market.hands, hands)
+    invariant have_same_sizes(protector.market.hands, hands)
       and best.size == hands.size - printed_count
     invariant every hand in best { is_hand(hand, item_count, hands[0].size) }
 
     if least == (0, 0) or tries_left == 0 { break }
     tries_left -= 1
-    search.try_step(edit rng)
-    if search.damage.counts() < least {
-      best = copy search.market.hands[printed_count..]
-      least = search.damage.counts()
+    protector.try_step(edit rng)
+    if protector.damage.counts() < least {
+      best = copy protector.market.hands[printed_count..]
+      least = protector.damage.counts()
       tries_left = tries_per_gain
     }
   }
@@ -68,8 +68,9 @@ pub fn spare_printed(
   hands[..printed_count] + best
 }
 
-// No new hand comes to share more than `overlap` with another.
-type Search { market: Market, in_use: Set<Hand>, damage: Damage, overlap: Int }
+// The hands that the search has reached. No new one comes to share more than `overlap` with
+// another.
+type Protector { market: Market, in_use: Set<Hand>, damage: Damage, overlap: Int }
   claim @market.printed_count < @market.hands.size and @damage.spoiled.size == @market.hands.size
   claim every hand in @market.hands {
     every shape in @damage.shapes { is_shape(shape, hand.size) }
@@ -80,7 +81,7 @@ data Switch { card: Size, first: Size, second: Size }
 
 // Changes a few new hands, and undoes that if it breaks a rule, or usually if it does more damage.
 // It may take several moves at once, since the hands in between may break a rule.
-fn Search.try_step(edit self, edit rng: Rng) {
+fn Protector.try_step(edit self, edit rng: Rng) {
   claim @has_sizes_of(old self)
 
   var switches = List<Switch>(), former = Map<Size, Hand>()
@@ -113,7 +114,7 @@ fn Search.try_step(edit self, edit rng: Rng) {
 }
 
 // Returns a swap within a new card, an exchange for a less used item, or a trade with another.
-fn Search.pick_move(self, edit rng: Rng) -> List<Switch> {
+fn Protector.pick_move(self, edit rng: Rng) -> List<Switch> {
   claim @can_make(result)
 
   card = @pick_card(edit rng)
@@ -132,7 +133,7 @@ fn Search.pick_move(self, edit rng: Rng) -> List<Switch> {
 }
 
 // Favors the cards that take a printed card's chance, which may be a few among thousands.
-fn Search.pick_card(self, edit rng: Rng) -> Size {
+fn Protector.pick_card(self, edit rng: Rng) -> Size {
   claim result < @market.hands.size
 
   if rng.chance(0.5) and @damage.pick_spoiler(edit rng) is some(card) { return card }
@@ -141,7 +142,7 @@ fn Search.pick_card(self, edit rng: Rng) -> Size {
 
 // Says whether these cards differ from each other and from those in use, and share few enough
 // items.
-fn Search.keep_rules(self, cards: [Size]) -> Bool {
+fn Protector.keep_rules(self, cards: [Size]) -> Bool {
   proved require every card in cards { card < @market.hands.size }
 
   hands = Set.of(cards.map(card => @market.hands[card]))
@@ -150,21 +151,21 @@ fn Search.keep_rules(self, cards: [Size]) -> Bool {
     and not cards.any(card => @market.trader(card).exceeds(@overlap))
 }
 
-fn Search.make(edit self, switch: Switch) {
+fn Protector.make(edit self, switch: Switch) {
   proved require @can_make([switch])
   claim @has_sizes_of(old self)
 
   @market.switch_items(switch.card, switch.first, switch.second)
 }
 
-fn Search.undo(edit self, switches: [Switch]) {
+fn Protector.undo(edit self, switches: [Switch]) {
   proved require @can_make(switches)
   claim @has_sizes_of(old self)
 
   for switch in reverse switches { @make(switch) }
 }
 
-fn Search.recount(edit self, cards: [Size]) {
+fn Protector.recount(edit self, cards: [Size]) {
   proved require every card in cards { card < @market.hands.size }
   claim @has_sizes_of(old self)
 
@@ -176,13 +177,13 @@ fn cost(damage: Damage) -> F64 {
   damage.lost.values().sum(spoilers => F64(spoilers).sqrt()) + F64(damage.hopeless.size) / 2.0
 }
 
-spec fn Search.can_make(self, switches: [Switch]) -> Bool {
+spec fn Protector.can_make(self, switches: [Switch]) -> Bool {
   every switch in switches {
     switch.card < @market.hands.size and max(switch.first, switch.second) < @market.holders.size
   }
 }
 
-spec fn Search.has_sizes_of(self, other: Search) -> Bool {
+spec fn Protector.has_sizes_of(self, other: Protector) -> Bool {
   @market.printed_count == other.market.printed_count
     and @market.holders.size == other.market.holders.size
     and have_same_sizes(@market.hands, other.market.hands)
