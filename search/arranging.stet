@@ -4,13 +4,10 @@
 must not panic
 
 import random { Rng }
-import ./hands { Hand }
+import ./hands { Hand, is_hand }
 import ./line_index { LineIndex }
 import ./lines { Line }
-import ./sets { is_hand }
-
-// The positions in a hand that one pattern needs.
-pub type Shape = List<Size>
+import ./shapes { Shape, is_shape, line_of }
 
 // Often not every card can be helped, so the search has to stop somewhere. A try reads all of a
 // card's lines, so a game with many patterns, or long ones, gets fewer tries.
@@ -181,15 +178,4 @@ fn Layout.keep(edit self, line: Line) {
   }
 
   for item in line.items { _ = @keepers.get_or_insert(item, Set()).add(line.card) }
-}
-
-pub fn line_of(card: Size, hand: Hand, shape: Shape) -> Line {
-  proved require is_shape(shape, hand.size)
-  claim result.card == card and result.items.size > 0
-
-  Line { card, items: shape.map(position => hand[position]) }
-}
-
-pub spec fn is_shape(shape: [Size], hand_size: Int) -> Bool {
-  shape.size > 0 and every position in shape { position < hand_size }
 }

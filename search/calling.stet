@@ -3,14 +3,11 @@
 must not panic
 
 import random { Rng }
-import ./hands { numbers }
 import ./line_index { LineIndex }
 import ./lines { Line, is_line, is_lone, is_usable }
 import ./safe_calls { choose_safe_calls }
-import ./sets { is_set_of }
-
-// Turns count from 1, and both ends are included.
-pub data Stretch { earliest: Size, latest: Size }
+import ./sets { is_set_of, numbers }
+import ./stretch { Stretch }
 
 pub type Outcome = found(List<Size>) | impossible | gave_up
 

@@ -4,9 +4,9 @@ must not panic
 
 import ../game/deck { Deck }
 import ../game/lone_win { can_win_alone, is_only_winner }
-import ./hands { numbers }
 import ./line_index { LineIndex }
 import ./lines { is_lone, lines_of, lone_line_wins, winner_has_lone_line }
+import ./sets { numbers }
 
 // A card can win alone just if it has a lone line, whose items complete no other card's line.
 pub fn cards_without_chance<Item: Key + Copy + Owned>(deck: Deck<Item>) -> List<Size> {

@@ -4,7 +4,7 @@ must not panic
 
 import random { Rng }
 import ../game/layouts { count_layouts, one_more_square }
-import ./sets { is_hand, is_set_of }
+import ./sets { is_set_of, numbers }
 
 // The items on a card's squares, apart from the free ones. An item is its position in the deck's
 // list. The searches know a card only by its number, which is its hand's position among the hands.
@@ -162,16 +162,18 @@ fn rotated(hand: Hand, steps: Size, ring: [Size]) -> Hand {
   hand.map(item => ring[(item + steps) % ring.size])
 }
 
-pub fn numbers(count: Size) -> List<Size> {
-  claim result.size == count and every at, number in result { number == at }
-
-  List<Size>.filled_by(count, number => number)
-}
-
 pub fn shuffled_numbers(count: Size, edit rng: Rng) -> List<Size> {
   claim is_hand(result, count, count)
 
   var shuffled = numbers(count)
   rng.shuffle(edit shuffled)
   shuffled
+}
+
+pub spec fn is_hand(hand: [Size], item_count: Int, hand_size: Int) -> Bool {
+  hand.size == hand_size and is_set_of(hand, item_count)
+}
+
+pub spec fn have_same_sizes(a: [Hand], b: [Hand]) -> Bool {
+  a.size == b.size and every at, hand in a { hand.size == b[at].size }
 }

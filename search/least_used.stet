@@ -3,8 +3,7 @@
 must not panic
 
 import random { Rng }
-import ./hands { shuffled_numbers }
-import ./sets { is_hand }
+import ./hands { is_hand, shuffled_numbers }
 
 // Returns how many hands each item is in, given the hands that hold it.
 pub fn use_counts(holders: [List<Size>]) -> List<Size> {

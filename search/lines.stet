@@ -1,4 +1,4 @@
-// Turns a deck into the lines that the search for calls works on.
+// Turns a deck into its lines, which the searches for cards and for calls both work on.
 
 import ../game/card { has_won }
 import ../game/deck { Deck, has_no_repeat }

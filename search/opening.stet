@@ -4,11 +4,10 @@
 must not panic
 
 import random { Rng }
-import ./calling { Stretch }
-import ./hands { numbers }
 import ./lines { Line, is_line }
 import ./safe_calls { Choice }
-import ./sets { is_set_of }
+import ./sets { is_set_of, numbers }
+import ./stretch { Stretch }
 
 // How many lines are tried as a prize's win. After that, it's better to start again.
 const max_tries = 100

@@ -4,11 +4,10 @@
 must not panic
 
 import random { Rng }
-import ./arranging { Shape, is_shape }
 import ./damage { Damage }
-import ./hands { Hand }
-import ./sets { is_hand }
-import ./trading { Market, have_same_sizes }
+import ./hands { Hand, have_same_sizes, is_hand }
+import ./shapes { Shape, is_shape }
+import ./trading { Market }
 
 // Not every chance can be kept, so the search stops once it has ceased to gain. A try compares a
 // card's lines and items with every other card's, so a large game gets fewer tries.

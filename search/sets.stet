@@ -1,5 +1,14 @@
 // Sets of numbers, which the searches keep as lists.
 
+must not panic
+
+// Returns the numbers from 0 up to, but not including, `count`.
+pub fn numbers(count: Size) -> List<Size> {
+  claim result.size == count and every at, number in result { number == at }
+
+  List<Size>.filled_by(count, number => number)
+}
+
 // Returns, for each item, the positions of the sets that hold it.
 pub fn index_of(sets: [List<Size>], item_count: Size) -> List<List<Size>> {
   proved require every set in sets { is_set_of(set, item_count) }
@@ -33,8 +42,4 @@ pub spec fn is_index_of(holders: [List<Size>], sets: [List<Size>]) -> Bool {
     and every item, positions in holders {
       is_set_of(positions, sets.size) and every position in positions { sets[position].has(item) }
     }
-}
-
-pub spec fn is_hand(hand: [Size], item_count: Int, hand_size: Int) -> Bool {
-  hand.size == hand_size and is_set_of(hand, item_count)
 }

@@ -6,9 +6,9 @@ must not panic
 
 import random { Rng }
 import ../game/sharing { least_sharing }
-import ./hands { Hand, numbers }
+import ./hands { Hand, have_same_sizes, is_hand }
 import ./least_used { use_counts }
-import ./sets { index_of, is_hand, is_index_of, is_set_of }
+import ./sets { index_of, is_index_of, is_set_of, numbers }
 
 // Returns an overlap that some two hands of any deal must reach. An item that's in n hands is
 // shared by n(n - 1) ordered pairs of them. That adds up to the least if the items are used evenly,
@@ -384,10 +384,6 @@ spec fn Trader.has_shifted(self, before: Trader) -> Bool {
   @card == before.card
     and @shared.size == before.shared.size
     and every at, count in @shared { before.shared[at] - 1 <= count <= before.shared[at] + 1 }
-}
-
-pub spec fn have_same_sizes(a: [Hand], b: [Hand]) -> Bool {
-  a.size == b.size and every at, hand in a { hand.size == b[at].size }
 }
 
 proof fn differ_both_ways(a: [Size], b: [Size]) {

@@ -4,10 +4,9 @@
 must not panic
 
 import random { Rng }
-import ./hands { Hand }
+import ./hands { Hand, have_same_sizes, is_hand }
 import ./least_used { least_used_first, use_counts }
-import ./sets { is_hand, is_set_of }
-import ./trading { Market, have_same_sizes, lower_overlap }
+import ./trading { Market, lower_overlap }
 
 // Which items a search ends with is partly chance, so it's run again, and shares out `max_trades`.
 const most_fresh_starts = 50
