@@ -25,14 +25,14 @@ import ./game/round as game_round {
   are_finishing_turns, calls_each_item_once, has_one_first_winner,
 }
 import ./game/sharing { must_share }
-import ./search/calling { find_calls }
+import ./search/calls/calling { find_calls }
+import ./search/calls/prize_calls { find_prize_calls }
+import ./search/calls/prize_limits { openings_of }
+import ./search/calls/stretch { Stretch }
+import ./search/cards/hands { even_hands }
+import ./search/cards/trading { Market, lower_overlap }
 import ./search/chances { cards_without_chance }
-import ./search/hands { even_hands }
 import ./search/lines { lines_of, winner_has_usable_line }
-import ./search/prize_calls { find_prize_calls }
-import ./search/prize_limits { openings_of }
-import ./search/stretch { Stretch }
-import ./search/trading { Market, lower_overlap }
 
 pub type Grid = game_grid.Grid
 pub type Place = game_grid.Place

@@ -5,11 +5,11 @@ must only panic explicitly
 import random { Rng }
 import ../game/balance { has_even_use, is_balanced }
 import ../game/deck { Deck }
-import ../search/hands { Hand }
-import ../search/more_hands { more_hands }
-import ../search/one_hand { find_hand, most_shared }
-import ../search/trading { Market, lower_overlap }
-import ../search/uneven { put_overlap_first }
+import ../search/cards/hands { Hand }
+import ../search/cards/more_hands { more_hands }
+import ../search/cards/one_hand { find_hand, most_shared }
+import ../search/cards/trading { Market, lower_overlap }
+import ../search/cards/uneven { put_overlap_first }
 import ./draft { are_hands_for, hands_of }
 
 // Returns the printed cards' hands and then `count` new ones, which may still break the deck's

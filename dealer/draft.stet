@@ -8,9 +8,9 @@ import ../game/deck { Deck, fills, is_card_of }
 import ../game/grid { Grid }
 import ../game/overlap { is_drawn_from, is_numbering, numbering }
 import ../game/sharing { fills_every_square }
-import ../search/hands { Hand, is_hand }
+import ../search/cards/hands { Hand, is_hand }
+import ../search/cards/shapes { Shape, is_shape }
 import ../search/sets { numbers }
-import ../search/shapes { Shape, is_shape }
 
 // A deck that has passed the checks, with the hands that a search can go on changing. Other modules
 // can only get one from `Draft.new`, so they can't change one without the other.

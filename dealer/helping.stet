@@ -5,9 +5,9 @@ must only panic explicitly
 import random { Rng }
 import ../game/deck { Deck }
 import ../game/lone_win { can_win_alone }
-import ../search/arranging { arrange }
+import ../search/cards/arranging { arrange }
+import ../search/cards/protecting { protect_chances }
 import ../search/chances { cards_without_chance }
-import ../search/protecting { protect_chances }
 import ./draft { Draft, grows_from, keeps_even_use, shapes_of }
 
 // Returns the draft with other items or layouts on its new cards, if those take a printed card's

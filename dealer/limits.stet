@@ -6,8 +6,8 @@ import ../game/deck { Deck }
 import ../game/grid { Grid }
 import ../game/layouts { layouts_run_out, make_at_most }
 import ../game/sharing { floor_is_forced, must_share }
-import ../search/hands { count_possible_hands }
-import ../search/trading { overlap_floor }
+import ../search/cards/hands { count_possible_hands }
+import ../search/cards/trading { overlap_floor }
 
 // Returns how many cards the deck could have in all.
 pub fn most_cards<Item: Key + Copy + Owned>(deck: Deck<Item>) -> Int {

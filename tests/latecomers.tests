@@ -1,6 +1,6 @@
 // Adds cards to decks that are already printed.
 
-import bingo { AddError, Card, Deck, Grid, NoSuchCard, Prize }
+import bingo { AddError, Deck, Grid, NoSuchCard, Prize }
 import random
 import ./games { add, classic, dealt, free_center, gap, numbers }
 

@@ -1,6 +1,6 @@
 // Adds cards to small random decks, and compares that with a slow model that tries every choice.
 
-import bingo { AddError, Card, DealError, Deck, Grid, Pattern }
+import bingo { Card, DealError, Deck, Pattern }
 import random { Rng }
 import ./games { gap, strips }
 

@@ -3,10 +3,10 @@
 must not panic
 
 import random { Rng }
-import ./line_index { LineIndex }
-import ./lines { Line, is_line, is_lone, is_usable }
+import ../line_index { LineIndex }
+import ../lines { Line, is_line, is_lone, is_usable }
+import ../sets { is_set_of, numbers }
 import ./safe_calls { choose_safe_calls }
-import ./sets { is_set_of, numbers }
 import ./stretch { Stretch }
 
 pub type Outcome = found(List<Size>) | impossible | gave_up

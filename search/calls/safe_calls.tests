@@ -1,5 +1,5 @@
 import random
-import ./sets { numbers }
+import ../sets { numbers }
 
 test "no trap is ever complete, and no more is called than was wanted" (seed: Int) {
   var rng = random.new(seed), traps = List<List<Size>>()

@@ -8,8 +8,8 @@
 must not panic
 
 import random { Rng }
+import ../sets { numbers }
 import ./opening { Opening, Target, are_openings, is_target }
-import ./sets { numbers }
 
 // An attempt forces in at most this many calls, and fewer if they'd take more steps than it has. A
 // class gets the least steps, so that giving up takes a fraction of a second, and a hall the most.

@@ -2,8 +2,8 @@
 
 must not panic
 
+import ../lines { Line }
 import ./hands { Hand }
-import ./lines { Line }
 
 // The positions in a hand that one pattern needs.
 pub type Shape = List<Size>

@@ -4,9 +4,9 @@
 must not panic
 
 import random { Rng }
+import ../line_index { LineIndex }
+import ../lines { Line }
 import ./hands { Hand, is_hand }
-import ./line_index { LineIndex }
-import ./lines { Line }
 import ./shapes { Shape, is_shape, line_of }
 
 // Often not every card can be helped, so the search has to stop somewhere. A try reads all of a

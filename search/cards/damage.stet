@@ -3,9 +3,9 @@
 must not panic
 
 import random { Rng }
+import ../line_index { LineIndex }
+import ../lines { Line }
 import ./hands { Hand }
-import ./line_index { LineIndex }
-import ./lines { Line }
 import ./shapes { Shape, is_shape, line_of }
 
 // A line that's lone among the printed cards, and the new cards that have a line within it.

@@ -2,12 +2,11 @@
 
 must not panic
 
-import ../game/deck { Deck, with_patterns }
-import ../game/lone_win { is_only_winner }
-import ../game/prize { Prize, is_good_prize }
-import ../game/prize_round { PrizeRound, gives_prizes, is_first_win, is_out_of_reach }
-import ./line_index { LineIndex }
-import ./lines { Line, are_lines_of, is_lone, lines_of, winner_has_short_line }
+import ../../game/deck { Deck, with_patterns }
+import ../../game/prize { Prize, is_good_prize }
+import ../../game/prize_round { PrizeRound, gives_prizes, is_out_of_reach }
+import ../line_index { LineIndex }
+import ../lines { Line, are_lines_of, is_lone, lines_of, winner_has_short_line }
 import ./opening { Opening, are_openings }
 import ./stretch { Stretch }
 

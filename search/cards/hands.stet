@@ -3,8 +3,8 @@
 must not panic
 
 import random { Rng }
-import ../game/layouts { count_layouts, one_more_square }
-import ./sets { is_set_of, numbers }
+import ../../game/layouts { count_layouts, one_more_square }
+import ../sets { is_set_of, numbers }
 
 // The items on a card's squares, apart from the free ones. An item is its position in the deck's
 // list. The searches know a card only by its number, which is its hand's position among the hands.

@@ -5,10 +5,10 @@
 must not panic
 
 import random { Rng }
-import ../game/sharing { least_sharing }
+import ../../game/sharing { least_sharing }
+import ../sets { index_of, is_index_of, is_set_of, numbers }
 import ./hands { Hand, have_same_sizes, is_hand }
 import ./least_used { use_counts }
-import ./sets { index_of, is_index_of, is_set_of, numbers }
 
 // Returns an overlap that some two hands of any deal must reach. An item that's in n hands is
 // shared by n(n - 1) ordered pairs of them. That adds up to the least if the items are used evenly,

@@ -6,7 +6,7 @@ part safe_calls_proof
 must not panic
 
 import random { Rng }
-import ./sets { index_of, is_index_of, is_set_of }
+import ../sets { index_of, is_index_of, is_set_of }
 
 // How long one choice is worked on. After that, the caller does better to try another winner.
 const max_exchanges = 300

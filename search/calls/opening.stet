@@ -4,9 +4,9 @@
 must not panic
 
 import random { Rng }
-import ./lines { Line, is_line }
+import ../lines { Line, is_line }
+import ../sets { is_set_of, numbers }
 import ./safe_calls { Choice }
-import ./sets { is_set_of, numbers }
 import ./stretch { Stretch }
 
 // How many lines are tried as a prize's win. After that, it's better to start again.

@@ -3,9 +3,9 @@
 must only panic explicitly
 
 import random { Rng }
+import ../sets { is_set_of, numbers }
 import ./hands { Hand, count_possible_hands, is_hand, nth_arrangement }
 import ./least_used { least_used_first }
-import ./sets { is_set_of, numbers }
 
 const most_put_back = 4
 

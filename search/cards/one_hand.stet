@@ -4,9 +4,9 @@
 must not panic
 
 import random { Rng }
+import ../sets { index_of, is_set_of }
 import ./hands { Hand, is_hand }
 import ./least_used { least_used_first, use_counts }
-import ./sets { index_of, is_index_of, is_set_of }
 
 // With many items there are too many choices. A step reads a count for each printed hand, and costs
 // about as much again as a class's counts do. This allows the default effort about three seconds.
