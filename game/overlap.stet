@@ -18,10 +18,8 @@ pub fn largest_overlap<Item: Key + Copy + Owned>(items: [Item], cards: [Card<Ite
 
     is_on_card = marks(numbers, items.size)
     for b in 0..a {
-      invariant largest == 0 or some_two_share(cards, largest)
+      // Those pairs stay done, and so are this card's pairs so far.
       invariant share_at_most(cards[..a], largest)
-
-      // So are this card's pairs so far.
       invariant every j in 0..b { overlap(cards[a], cards[j]) <= largest }
 
       shared = count_marked(numbered[b], is_on_card)

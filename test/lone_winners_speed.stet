@@ -6,13 +6,8 @@ import ../tests/games { classic, dealt, free_center, numbers }
 
 // The limit is one that any cards meet, which makes for the quickest deal.
 fn quick_deal(item_count: Size, grid: Grid, patterns: List<Pattern>, card_count: Int) -> Deck<Int> {
-  dealt(
-    numbers(item_count),
-    grid,
-    card_count,
-    max_overlap: grid.items_per_card(),
-    patterns: patterns,
-  )
+  limit = grid.items_per_card()
+  dealt(numbers(item_count), grid, card_count, seed: 1, limit, patterns)
 }
 
 // Some of these cards can't be helped, so the search uses all its tries. That takes about 0.1 s.

@@ -1,4 +1,4 @@
-// Checks that the default effort reaches the turns in README.md's table of prizes, and how long a
+// Checks that the default effort reaches the prizes' turns in README.md's table, and how long a
 // class's round and a hall's take.
 
 import bingo { Deck, Grid, Pattern, Prize }

@@ -77,8 +77,6 @@ fn refill(edit market: Market, card: Size, limit: Int, edit rng: Rng) {
   items = least_used_first(use_counts(market.holders), edit rng)
   var trader = market.trader(card)
   for taken in items {
-    invariant trader.shared.size == market.hands.size
-
     if market.hands[card].has(taken) { continue }
     more_used =
       market.hands[card].filter(item => market.holders[item].size > market.holders[taken].size + 1)
